@@ -1,0 +1,49 @@
+// The operator's plan: the size of the line, and what goes on each pallet.
+import json { Json }
+
+// The upper bound only keeps sums of capacities in range.
+pub type Capacity = Int where 1 <= it <= 1_000_000_000
+
+pub type Product = Text where is_word(it), "has to be one word"
+pub type Layer = List<Product> where it.size > 0, "needs a carton"
+pub type LaneCapacities = List<Capacity> where it.size > 0, "needs a lane"
+pub type Robot = a | b
+
+pub data Plan is Json { lanes: LaneCapacities, recirculation: Recirculation, pallets: Pallets }
+
+// `travel_ms` is how long a diverted carton takes to get around the loop.
+pub data Recirculation is Json { capacity: Capacity, travel_ms: u32 }
+
+// Each robot's layers, from the bottom up.
+pub data Pallets is Json { a: List<Layer>, b: List<Layer> }
+
+// A place on a pallet. Both numbers count from 1.
+pub data Slot { layer: Int, number: Int }
+
+// Products are named in messages whose fields are separated by spaces.
+fn is_word(text: Str) -> Bool {
+  not text.is_empty() and text.chars.all(c => not c.is_space() and not c.is_unsafe_to_print())
+}
+
+pub fn parse(source: [u8]) -> Plan { json.decode_strict<Plan>(source) }
+
+pub fn Plan.layers(self, robot: Robot) -> [Layer] {
+  match robot {
+    :a => @pallets.a
+    :b => @pallets.b
+  }
+}
+
+// The products on a robot's pallet, in the order that they're stacked.
+pub fn Plan.order(self, robot: Robot) -> List<Product> { @layers(robot).flat_map(layer => layer) }
+
+// Where a robot puts the carton at this position in its order.
+pub fn Plan.slot(self, robot: Robot, position: Size) -> Slot {
+  var left = position
+  for index, layer in @layers(robot) {
+    if left < layer.size { return Slot { layer: index + 1, number: left + 1 } }
+    left -= layer.size
+  }
+
+  panic("the position is within the order")
+}
