@@ -1,0 +1,119 @@
+// Where every carton is, as far as the equipment has confirmed, and which moves are possible.
+import ./plan { Capacity, Plan, Product, Robot }
+
+// The scanner numbers cartons from 1, in the order that they come down the infeed.
+pub data Carton { number: Int, product: Product }
+
+// A lane or the loop. Cartons join at the back, and only the first can leave.
+pub data Queue { capacity: Capacity, cartons: List<Carton> = [] }
+
+pub data Pallet { order: List<Product>, cartons: List<Carton> = [] }
+
+// The two places from which a carton can enter a lane.
+pub type Source = infeed | recirculation
+
+pub type Action =
+  | feed(Source)                        // into the lane
+  | divert                              // from the lane onto the loop
+  | pick(robot: Robot, position: Size)  // from the lane to this position in a pallet's order
+
+pub data Move { action: Action, carton: Carton, lane: Size }
+
+pub type Line {
+  pub readonly scanned: List<Carton>,
+  pub readonly infeed: List<Carton>,
+  pub readonly lanes: List<Queue>,
+  pub readonly recirculation: Queue,
+  pub readonly pallet_a: Pallet,
+  pub readonly pallet_b: Pallet,
+}
+  // Nothing is overfilled.
+  claim every lane in @lanes { lane.cartons.size <= lane.capacity }
+  claim @recirculation.cartons.size <= @recirculation.capacity
+
+  claim is_stacked_in_order(@pallet_a) and is_stacked_in_order(@pallet_b)
+
+  // Each carton that was scanned is in exactly one place, and no other carton is anywhere.
+  claim every index, carton in @scanned { carton.number == index + 1 }
+  claim every carton: Carton {
+    copies(carton, @infeed)
+        + @lanes.sum(lane => copies(carton, lane.cartons))
+        + copies(carton, @recirculation.cartons)
+        + copies(carton, @pallet_a.cartons)
+        + copies(carton, @pallet_b.cartons)
+      == if @scanned.has(carton) { 1 } else { 0 }
+  }
+
+spec fn copies(carton: Carton, cartons: [Carton]) -> Int { cartons.count(each => each == carton) }
+
+spec fn is_stacked_in_order(pallet: Pallet) -> Bool {
+  pallet.cartons.size <= pallet.order.size
+    and every position, carton in pallet.cartons { carton.product == pallet.order[position] }
+}
+
+pub fn Queue.room(self) -> Int { @capacity - @cartons.size }
+
+// The product that goes on next, or none if the pallet is complete.
+pub fn Pallet.needed(self) -> Product? { @order.get(@cartons.size) }
+
+pub fn Line.new(plan: Plan) -> Line {
+  Line {
+    scanned: [],
+    infeed: [],
+    lanes: plan.lanes.map(capacity => Queue { capacity }),
+    recirculation: Queue { capacity: plan.recirculation.capacity },
+    pallet_a: Pallet { order: plan.order(:a) },
+    pallet_b: Pallet { order: plan.order(:b) },
+  }
+}
+
+pub fn Line.pallet(self, robot: Robot) -> read Pallet {
+  match robot {
+    :a => @pallet_a
+    :b => @pallet_b
+  }
+}
+
+pub fn Line.waiting(self, source: Source) -> [Carton] {
+  match source {
+    :infeed => @infeed
+    :recirculation => @recirculation.cartons
+  }
+}
+
+// Adds the next carton to the back of the infeed.
+pub fn Line.scan(edit self, product: Product) {
+  carton = Carton { number: @scanned.size + 1, product }
+  @scanned.push(carton)
+  @infeed.push(carton)
+}
+
+// Whether the move's carton is at the front of its queue, and its destination can take it.
+pub fn Line.allows(self, move: Move) -> Bool {
+  if move.lane >= @lanes.size { return false }
+  lane = @lanes[move.lane]
+  match move.action {
+    :feed(source) => @waiting(source).first() == move.carton and lane.room() > 0
+    :divert => lane.cartons.first() == move.carton and @recirculation.room() > 0
+    :pick(robot, position) => {
+      pallet = @pallet(robot)
+      lane.cartons.first() == move.carton
+        and position == pallet.cartons.size
+        and pallet.needed() == move.carton.product
+    }
+  }
+}
+
+// Records that the equipment has made a move.
+pub fn Line.apply(edit self, move: Move) {
+  proved require @allows(move)
+
+  edit lane = @lanes[move.lane].cartons
+  match move.action {
+    :feed(:infeed) => lane.push(@infeed.remove(0))
+    :feed(:recirculation) => lane.push(@recirculation.cartons.remove(0))
+    :divert => @recirculation.cartons.push(lane.remove(0))
+    :pick(:a, _) => @pallet_a.cartons.push(lane.remove(0))
+    :pick(:b, _) => @pallet_b.cartons.push(lane.remove(0))
+  }
+}
