@@ -1,0 +1,79 @@
+// The moves that the equipment has been asked for and hasn't confirmed. A carton counts as still
+// being where it was until its move is confirmed, and that confirmation moves it exactly once.
+import ./line { Line, Move }
+import ./plan { Plan, Product, Robot }
+
+// Each device makes one move at a time, and all three can work at once.
+pub type Device = conveyor | robot(Robot)
+
+// A job's number is how the equipment tells a repeated command from a new one.
+pub data Job { number: Int, move: Move }
+
+pub type Jobs {
+  pub readonly line: Line,
+  pub readonly underway: List<Job>,
+  pub readonly started: Int,
+}
+  // Each move underway stays possible, in whatever order the others finish.
+  claim every job in @underway { @line.allows(job.move) and job.number <= @started }
+
+  // No two jobs share a number, a device or a carton.
+  claim every i, first in @underway {
+    every j, second in @underway {
+      if i != j {
+        first.number != second.number
+          and device(first.move) != device(second.move)
+          and first.move.carton != second.move.carton
+      }
+    }
+  }
+
+pub fn device(move: Move) -> Device {
+  match move.action {
+    :feed(_) | :divert => :conveyor
+    :pick(robot, _) => :robot(robot)
+  }
+}
+
+pub fn Jobs.new(plan: Plan) -> Jobs { Jobs { line: Line(plan), underway: [], started: 0 } }
+
+pub fn Jobs.is_busy(self, worker: Device) -> Bool {
+  @underway.any(job => device(job.move) == worker)
+}
+
+pub fn Jobs.can_start(self, move: Move) -> Bool {
+  @line.allows(move)
+    and not @is_busy(device(move))
+    and @underway.all(job => job.move.carton != move.carton)
+}
+
+pub fn Jobs.scan(edit self, product: Product) {
+  claim @underway == old @underway and @started == old @started
+
+  @line.scan(product)
+}
+
+pub fn Jobs.start(edit self, move: Move) -> Job {
+  require @can_start(move)
+  claim result.move == move and result.number > old @started
+  claim @underway == old @underway + [result] and @line == old @line
+
+  @started += 1
+  job = Job { number: @started, move }
+  @underway.push(job)
+  job
+}
+
+// Returns the job that this finishes, or none if it's not underway.
+pub fn Jobs.confirm(edit self, number: Int) -> Job? {
+  claim (result is not none) == (old @underway).any(job => job.number == number)
+  claim if result is none { self == old self }
+
+  // The same confirmation can never count again, since later jobs get higher numbers.
+  claim every job in @underway { job.number != number }
+  claim @started == old @started
+
+  job = @underway.remove(try @underway.find_where(job => job.number == number))
+  @line.apply(job.move)
+  job
+}

@@ -1,0 +1,40 @@
+import ./sample_lines { move_of, plan_of }
+
+// Both robots need an x, and the lanes hold "xx" and "x".
+fn contested() -> Jobs {
+  var jobs = Jobs(plan_of([2, 1], 1, "xx", "x"))
+  for lane in [0, 0, 1] {
+    jobs.scan("x")
+    job = jobs.start(move_of(jobs.line, :feed(:infeed), lane))
+    expect jobs.confirm(job.number) == job
+  }
+
+  jobs
+}
+
+test "a carton that one robot was sent for is nobody else's" {
+  var jobs = contested()
+  _ = jobs.start(move_of(jobs.line, :pick(:a, 0), 0))
+  expect not jobs.can_start(move_of(jobs.line, :pick(:b, 0), 0))
+  expect not jobs.can_start(move_of(jobs.line, :divert, 0))
+  expect not jobs.can_start(move_of(jobs.line, :pick(:a, 0), 1))
+  expect jobs.can_start(move_of(jobs.line, :pick(:b, 0), 1))
+}
+
+test "a lane has no room until the pick from it is confirmed" {
+  var jobs = contested()
+  jobs.scan("y")
+  pick = jobs.start(move_of(jobs.line, :pick(:a, 0), 1))
+  expect not jobs.can_start(move_of(jobs.line, :feed(:infeed), 1))
+  _ = jobs.confirm(pick.number)
+  expect jobs.can_start(move_of(jobs.line, :feed(:infeed), 1))
+}
+
+test "a repeated confirmation isn't taken for the robot's next pick" {
+  var jobs = contested()
+  first = jobs.start(move_of(jobs.line, :pick(:a, 0), 0))
+  expect jobs.confirm(first.number) == first
+  second = jobs.start(move_of(jobs.line, :pick(:a, 1), 0))
+  expect jobs.confirm(first.number) is none
+  expect jobs.underway == [second] and jobs.line.pallet(:a).cartons.size == 1
+}
