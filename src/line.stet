@@ -81,6 +81,8 @@ pub fn Line.waiting(self, source: Source) -> [Carton] {
   }
 }
 
+pub fn Line.room_in_lanes(self) -> Int { @lanes.sum(lane => lane.room()) }
+
 // Adds the next carton to the back of the infeed.
 pub fn Line.scan(edit self, product: Product) {
   carton = Carton { number: @scanned.size + 1, product }

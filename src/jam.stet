@@ -1,0 +1,84 @@
+// Finds the needed carton that can be brought to a lane's front with the fewest diversions.
+//
+// This takes no search. While there's one free place anywhere, cartons can keep circulating, and
+// those that come back from the loop join a lane behind the needed carton. So the only cartons that
+// have to be diverted are those that are in front of it, or that are forced in front of it.
+import ./line { Carton, Line, Source }
+
+// A way to free one carton: by the front of `lane`. The carton is waiting at `source`, or is in
+// that lane already if there's none, and has `ahead` cartons in front of it there.
+pub data Route { source: Source?, ahead: Size, lane: Size }
+
+pub data Diversion { route: Route, count: Int }
+
+fn is_needed(line: Line, carton: Carton) -> Bool {
+  line.pallet_a.needed() == carton.product or line.pallet_b.needed() == carton.product
+}
+
+// How many cartons this route diverts, or none if it can't be followed.
+fn count_diversions(line: Line, route: Route, room_in_lanes: Int) -> Int? {
+  lane = line.lanes[route.lane]
+  room = room_in_lanes + line.recirculation.room()
+  is_possible = match route.source {
+    none => route.ahead == 0 or room > 0
+    // If the loop is full, its first carton has to leave before this lane can be given any room.
+    some(:recirculation) => if route.ahead == 0 {
+      lane.room() > 0 or line.recirculation.room() > 0
+    } else {
+      room > 0
+    }
+    // The carton and those ahead of it all have to come in. That has to leave a place free, for
+    // clearing the lane, unless the lane is so short that to enter it is to reach its front.
+    some(:infeed) => room > route.ahead + if lane.capacity == 1 { 0 } else { 1 }
+  }
+
+  if not is_possible { return none }
+  if route.source is none { return route.ahead }
+
+  // The lane has to be cleared, and so do the cartons ahead that the other lanes have no room for.
+  lane.cartons.size + max(route.ahead - (room_in_lanes - lane.room()), 0)
+}
+
+fn cheapest(line: Line, routes: [Route]) -> Diversion? {
+  room_in_lanes = line.room_in_lanes()
+  routes
+    .filter_map(route => Diversion {
+      route,
+      count: try count_diversions(line, route, room_in_lanes),
+    })
+    .min_by(diversion => diversion.count)
+}
+
+fn routes_by_each_lane(line: Line, source: Source, ahead: Size) -> List<Route> {
+  List.filled_by(line.lanes.size, lane => Route { source, ahead, lane })
+}
+
+// The routes for the first needed carton at `source`, after passing over `skipped` cartons.
+fn routes_from(line: Line, source: Source, skipped: Size = 0) -> List<Route> {
+  waiting = line.waiting(source)
+  if skipped >= waiting.size { return [] }
+  found = waiting[skipped..].find_where(carton => is_needed(line, carton)) else return []
+  routes_by_each_lane(line, source, skipped + found)
+}
+
+fn routes_within_lanes(line: Line) -> List<Route> {
+  var routes = List<Route>()
+  for lane, queue in line.lanes {
+    if queue.cartons.find_where(carton => is_needed(line, carton)) is some(ahead) {
+      routes.push(Route { source: none, ahead, lane })
+    }
+  }
+
+  routes
+}
+
+// Returns none if no scanned carton that a robot needs can be freed. A tie goes to a carton in a
+// lane, then one on the loop, then one on the infeed, and after that to the lowest lane.
+pub fn best_diversion(line: Line) -> Diversion? {
+  routes = routes_within_lanes(line)
+    + routes_from(line, :recirculation)
+    // The first carton on a full loop can't wait for a lane to be cleared, but a later one can.
+    + routes_from(line, :recirculation, skipped: 1)
+    + routes_from(line, :infeed)
+  cheapest(line, routes)
+}
