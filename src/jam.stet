@@ -3,7 +3,8 @@
 // This takes no search. While there's one free place anywhere, cartons can keep circulating, and
 // those that come back from the loop join a lane behind the needed carton. So the only cartons that
 // have to be diverted are those that are in front of it, or that are forced in front of it.
-import ./line { Carton, Line, Source }
+import ./lane_choice { best_lane }
+import ./line { Carton, Line, Move, Source }
 
 // A way to free one carton: by the front of `lane`. The carton is waiting at `source`, or is in
 // that lane already if there's none, and has `ahead` cartons in front of it there.
@@ -81,4 +82,27 @@ pub fn best_diversion(line: Line) -> Diversion? {
     + routes_from(line, :recirculation, skipped: 1)
     + routes_from(line, :infeed)
   cheapest(line, routes)
+}
+
+// The next conveyor move along a route that can be followed, and that has a carton in its way or
+// has yet to reach its lane.
+pub fn next_move(line: Line, route: Route) -> Move {
+  source = route.source else return divert_or_make_room(line, route.lane)
+  carton = line.waiting(source)[0]
+  if route.ahead > 0 and best_lane(line, carton, avoiding: route.lane) is some(other) {
+    return Move { action: :feed(source), carton, lane: other }
+  }
+
+  if line.lanes[route.lane].room() == 0 { return divert_or_make_room(line, route.lane) }
+  Move { action: :feed(source), carton, lane: route.lane }
+}
+
+fn divert_or_make_room(line: Line, lane: Size) -> Move {
+  if line.recirculation.room() > 0 {
+    return Move { action: :divert, carton: line.lanes[lane].cartons[0], lane }
+  }
+
+  carton = line.recirculation.cartons[0]
+  with_room = best_lane(line, carton) else panic("a route that can be followed has a free place")
+  Move { action: :feed(:recirculation), carton, lane: with_room }
 }

@@ -29,6 +29,25 @@ test "on a full loop, the second needed carton can be cheaper than the first" {
   expect best_diversion(line) == best(Route { source: :recirculation, ahead: 1, lane: 1 }, 1)
 }
 
+// Follows the best route, choosing afresh after each move, and returns the cartons diverted.
+fn diverted_to_free(take line: Line) -> Set<Int> {
+  var diverted = Set<Int>()
+  while not line.lanes.any(lane => lane.cartons.first()?.product == "a") {
+    diversion = best_diversion(line) else panic("the route was lost")
+    move = next_move(line, diversion.route)
+    expect line.allows(move)
+    if move.action is :divert { expect diverted.add(move.carton.number) }
+    line.apply(move)
+  }
+
+  diverted
+}
+
+test "a carton is dug out past a loop that's shorter than the lane" {
+  line = line_of(plan_of([4], 1, "a", ""), ["xyza"])
+  expect diverted_to_free(line) == Set.of([1, 2, 3])
+}
+
 // A slow model, which tries every sequence of conveyor moves. A carton is true if it's needed.
 data World { infeed: List<Bool>, circling: List<Bool>, lanes: List<List<Bool>> }
 
@@ -87,6 +106,7 @@ fn check_against_search(capacities: [Int], loop_capacity: Int, queues: [Text]) {
   plan = plan_of(capacities, loop_capacity, "a", "")
   line = line_of(plan, queues[2..].map(letters => letters[..]), queues[1], queues[0])
   expect best_diversion(line)?.count == fewest
+  if fewest is some(count) { expect diverted_to_free(line).size == count }
 }
 
 // Checks each way of filling the remaining queues, with one needed carton or none.
