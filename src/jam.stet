@@ -12,7 +12,7 @@ pub data Route { source: Source?, ahead: Size, lane: Size }
 
 pub data Diversion { route: Route, count: Int }
 
-fn is_needed(line: Line, carton: Carton) -> Bool {
+pub fn is_needed(line: Line, carton: Carton) -> Bool {
   line.pallet_a.needed() == carton.product or line.pallet_b.needed() == carton.product
 }
 
@@ -82,6 +82,11 @@ pub fn best_diversion(line: Line) -> Diversion? {
     + routes_from(line, :recirculation, skipped: 1)
     + routes_from(line, :infeed)
   cheapest(line, routes)
+}
+
+// The best diversion for a needed carton that hasn't been scanned, if it's the next one to be.
+pub fn best_diversion_for_unscanned(line: Line) -> Diversion? {
+  cheapest(line, routes_by_each_lane(line, :infeed, line.infeed.size))
 }
 
 // The next conveyor move along a route that can be followed, and that has a carton in its way or

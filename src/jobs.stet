@@ -1,7 +1,7 @@
 // The moves that the equipment has been asked for and hasn't confirmed. A carton counts as still
 // being where it was until its move is confirmed, and that confirmation moves it exactly once.
 import ./line { Line, Move }
-import ./plan { Plan, Product, Robot }
+import ./plan { Product, Robot }
 
 // Each device makes one move at a time, and all three can work at once.
 pub type Device = conveyor | robot(Robot)
@@ -35,7 +35,7 @@ pub fn device(move: Move) -> Device {
   }
 }
 
-pub fn Jobs.new(plan: Plan) -> Jobs { Jobs { line: Line(plan), underway: [], started: 0 } }
+pub fn Jobs.new(take line: Line) -> Jobs { Jobs { line, underway: [], started: 0 } }
 
 pub fn Jobs.is_busy(self, worker: Device) -> Bool {
   @underway.any(job => device(job.move) == worker)

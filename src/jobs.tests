@@ -1,16 +1,7 @@
-import ./sample_lines { move_of, plan_of }
+import ./sample_lines { line_of, move_of, plan_of }
 
-// Both robots need an x, and the lanes hold "xx" and "x".
-fn contested() -> Jobs {
-  var jobs = Jobs(plan_of([2, 1], 1, "xx", "x"))
-  for lane in [0, 0, 1] {
-    jobs.scan("x")
-    job = jobs.start(move_of(jobs.line, :feed(:infeed), lane))
-    expect jobs.confirm(job.number) == job
-  }
-
-  jobs
-}
+// Both robots need an x.
+fn contested() -> Jobs { Jobs(line_of(plan_of([2, 1], 1, "xx", "x"), ["xx", "x"])) }
 
 test "a carton that one robot was sent for is nobody else's" {
   var jobs = contested()

@@ -1,0 +1,82 @@
+// Decides what to do next: pick if a robot can, stock the lanes while one works, and clear a jam
+// only when neither can proceed.
+import ./jam
+import ./jobs { Jobs }
+import ./lane_choice { is_wanted, lane_in_order }
+import ./line { Line, Move, Source }
+import ./plan { Robot }
+
+pub type Ending =
+  | complete  // Both pallets are stacked.
+  | jammed    // No diversion can free a needed carton.
+  | short     // The batch has ended, and has no carton that either robot needs.
+
+pub type Decision = start(Move) | wait | end(Ending)
+
+// What the decision depends on, apart from the cartons' places.
+pub data Conditions {
+  are_more_coming: Bool,      // The scanner may report more cartons.
+  is_loop_carton_back: Bool,  // The first carton on the loop has had time to get around it.
+}
+
+pub fn decide(jobs: Jobs, conditions: Conditions) -> Decision {
+  if next_pick(jobs) is some(pick) { return :start(pick) }
+  if jobs.is_busy(:conveyor) { return :wait }
+  if jobs.underway.is_empty() { return when_idle(jobs.line, conditions) }
+
+  if conditions.is_loop_carton_back and feed_ahead(jobs.line, :recirculation) is some(feed) {
+    return :start(feed)
+  }
+
+  :start(feed_ahead(jobs.line, :infeed) else return :wait)
+}
+
+// Robot a chooses first, and each takes from the lowest lane that it can.
+fn next_pick(jobs: Jobs) -> Move? { pick_for(jobs, :a) else pick_for(jobs, :b) }
+
+fn pick_for(jobs: Jobs, robot: Robot) -> Move? {
+  position = jobs.line.pallet(robot).cartons.size
+  for lane, queue in jobs.line.lanes {
+    carton = queue.cartons.first() else continue
+    move = Move { action: :pick(robot, position), carton, lane }
+    if jobs.can_start(move) { return move }
+  }
+
+  none
+}
+
+// Lets a carton in before it's needed, if that buries nothing. The last free place is never given
+// away, since nothing could circulate without it.
+fn feed_ahead(line: Line, source: Source) -> Move? {
+  carton = try line.waiting(source).first()
+  if source == :infeed and line.room_in_lanes() + line.recirculation.room() <= 1 { return none }
+  if not is_wanted(line, carton) { return none }
+  Move { action: :feed(source), carton, lane: try lane_in_order(line, carton) }
+}
+
+// Nothing is moving, and no robot can pick.
+fn when_idle(line: Line, conditions: Conditions) -> Decision {
+  if line.pallet_a.needed() is none and line.pallet_b.needed() is none { return :end(:complete) }
+  if jam.best_diversion(line) is some(diversion) {
+    return follow(line, diversion.route, conditions)
+  }
+
+  if has_needed_carton(line) { return :end(:jammed) }
+  if not conditions.are_more_coming { return :end(:short) }
+
+  // The scanner may not see a needed carton until those ahead of it have been let in.
+  diversion = jam.best_diversion_for_unscanned(line) else return :end(:jammed)
+  if line.infeed.is_empty() { :wait } else { follow(line, diversion.route, conditions) }
+}
+
+fn follow(line: Line, route: jam.Route, conditions: Conditions) -> Decision {
+  move = jam.next_move(line, route)
+  if move.action == :feed(:recirculation) and not conditions.is_loop_carton_back { return :wait }
+  :start(move)
+}
+
+fn has_needed_carton(line: Line) -> Bool {
+  line.infeed.any(carton => jam.is_needed(line, carton))
+    or line.recirculation.cartons.any(carton => jam.is_needed(line, carton))
+    or line.lanes.any(lane => lane.cartons.any(carton => jam.is_needed(line, carton)))
+}

@@ -1,0 +1,66 @@
+import ./line { Action }
+import ./sample_lines { line_of, move_of, plan_of }
+
+const usual = Conditions { are_more_coming: true, is_loop_carton_back: true }
+const batch_ended = Conditions { ..usual, are_more_coming: false }
+
+// Starts all that can be started, and returns each move's action and lane.
+fn start_all(edit jobs: Jobs, conditions: Conditions = usual) -> List<(Action, Size)> {
+  var started = List<(Action, Size)>()
+  while decide(jobs, conditions) is :start(move) {
+    _ = jobs.start(move)
+    started.push((move.action, move.lane))
+  }
+
+  started
+}
+
+test "both robots and the conveyor work at once" {
+  var jobs = Jobs(line_of(plan_of([2, 2], 2, "ac", "b"), ["b", "a"], infeed: "c"))
+  expect start_all(edit jobs) == [(:pick(:a, 0), 1), (:pick(:b, 0), 0), (:feed(:infeed), 0)]
+}
+
+test "robot a gets a carton that both need" {
+  var jobs = Jobs(line_of(plan_of([2], 2, "x", "x"), ["xx"]))
+  expect start_all(edit jobs) == [(:pick(:a, 0), 0)]
+}
+
+test "nothing is diverted until neither robot can proceed" {
+  var jobs = Jobs(line_of(plan_of([2, 2], 2, "a", "b"), ["a", "xb"]))
+  expect start_all(edit jobs) == [(:pick(:a, 0), 0)]
+  _ = jobs.confirm(1)
+  expect start_all(edit jobs) == [(:divert, 1)]
+}
+
+test "the last free place isn't given to a carton that can wait" {
+  var jobs = Jobs(line_of(plan_of([3], 1, "abc", ""), ["ab"], recirculating: "x", infeed: "c"))
+  expect start_all(edit jobs) == [(:pick(:a, 0), 0)]
+}
+
+test "a carton isn't called back before it has gone around the loop" {
+  var jobs = Jobs(line_of(plan_of([2], 2, "a", ""), recirculating: "a"))
+  expect decide(jobs, Conditions { ..usual, is_loop_carton_back: false }) == :wait
+  expect start_all(edit jobs) == [(:feed(:recirculation), 0)]
+}
+
+test "room is made for cartons that hide the rest of the batch from the scanner" {
+  jobs = Jobs(line_of(plan_of([2], 3, "a", ""), ["xx"], infeed: "x"))
+  expect decide(jobs, usual) == :start(move_of(jobs.line, :divert, 0))
+  expect decide(jobs, batch_ended) == :end(:short)
+}
+
+test "nothing is diverted for a carton that may never come" {
+  expect decide(Jobs(line_of(plan_of([2], 3, "a", ""), ["xx"])), usual) == :wait
+}
+
+test "a jam that no diversion can clear ends the run" {
+  plan = plan_of([2], 1, "a", "")
+  expect decide(Jobs(line_of(plan, ["xx"], infeed: "a")), batch_ended) == :end(:jammed)
+  expect decide(Jobs(line_of(plan, ["xa"], recirculating: "x")), batch_ended) == :end(:jammed)
+  expect decide(Jobs(line_of(plan, ["xx"])), usual) == :end(:jammed)
+}
+
+test "spare cartons don't keep a run from being complete" {
+  expect decide(Jobs(line_of(plan_of([2], 1, "", ""), ["x"], infeed: "y")), usual)
+    == :end(:complete)
+}
