@@ -1,0 +1,40 @@
+// The lines of text that are exchanged with the equipment. README.md describes them.
+import ./jobs { Job }
+import ./plan { Plan, Product }
+
+// What the equipment can say.
+pub type Message =
+  | carton(number: Size, product: Product)
+  | end(total: Size)
+  | done(job: Size)
+  | stop
+
+pub fn parse(line: [u8]) -> Message? {
+  text = try line.utf8()
+  match text.words().list() {
+    ["carton", number, product] => :carton(try parse_number(number), try Product.of(product))
+    ["end", total] => :end(try parse_number(total))
+    ["done", job] => :done(try parse_number(job))
+    ["stop"] => :stop
+    else => none
+  }
+}
+
+fn parse_number(digits: Str) -> Size? { Size.of(try digits.parse_digits(10)) }
+
+// A job's command. Lanes count from 1 here, as people count them.
+pub fn command(plan: Plan, job: Job) -> Text {
+  subject = "{job.number} carton {job.move.carton.number} lane {job.move.lane + 1}"
+  match job.move.action {
+    :feed(:infeed) => "feed {subject}"
+    :feed(:recirculation) => "recall {subject}"
+    :divert => "divert {subject}"
+    :pick(robot, position) => {
+      slot = plan.slot(robot, position)
+      "pick {subject} robot {robot.name} layer {slot.layer} slot {slot.number}"
+    }
+  }
+}
+
+// Tells the scanner how many of its reports have been recorded.
+pub fn acknowledgment(scanned: Size) -> Text { "seen {scanned}" }
