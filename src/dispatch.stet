@@ -56,7 +56,7 @@ fn feed_ahead(line: Line, source: Source) -> Move? {
 
 // Nothing is moving, and no robot can pick.
 fn when_idle(line: Line, conditions: Conditions) -> Decision {
-  if line.pallet_a.needed() is none and line.pallet_b.needed() is none { return :end(:complete) }
+  if line.is_complete() { return :end(:complete) }
   if jam.best_diversion(line) is some(diversion) {
     return follow(line, diversion.route, conditions)
   }

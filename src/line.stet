@@ -83,6 +83,8 @@ pub fn Line.waiting(self, source: Source) -> [Carton] {
 
 pub fn Line.room_in_lanes(self) -> Int { @lanes.sum(lane => lane.room()) }
 
+pub fn Line.is_complete(self) -> Bool { @pallet_a.needed() is none and @pallet_b.needed() is none }
+
 // Adds the next carton to the back of the infeed.
 pub fn Line.scan(edit self, product: Product) {
   carton = Carton { number: @scanned.size + 1, product }

@@ -1,0 +1,152 @@
+// One run, from the first carton to its outcome. It's given messages and the time, and uses no
+// ports. Handle all the messages that have come, and then call `repeat_overdue` and `start_moves`.
+import ./dispatch { Conditions, Decision, Ending }
+import ./jobs { Job, Jobs }
+import ./line { Line }
+import ./messages { Message }
+import ./plan { Plan, Product }
+import ./retries { Patience, Retries }
+
+// A reason to start no more moves.
+pub type Halt =
+  | stopped       // The operator said to.
+  | disconnected  // The equipment can't be reached.
+  | contradicted  // The scanner's reports disagree, so a carton may not be what it's taken for.
+
+pub type Outcome = ended(Ending) | halted(Halt) | unconfirmed
+
+pub type Coordinator {
+  pub readonly jobs: Jobs,
+  pub readonly halt: Halt? = none,
+  pub readonly diversions: Int = 0,
+  retries: Retries,
+  batch_size: Size? = none,
+  travel_time: Duration,
+  // When each carton on the loop will have gone around it, in the loop's order.
+  back_at: List<MonotonicTime> = [],
+}
+
+pub fn Coordinator.new(plan: Plan, patience: Patience) -> Coordinator {
+  Coordinator {
+    jobs: Jobs(Line(plan)),
+    retries: Retries(patience),
+    travel_time: Duration.from_ms(plan.recirculation.travel_ms),
+  }
+}
+
+pub fn Coordinator.receive(edit self, message: Message, now: MonotonicTime) {
+  // Nothing that the equipment says starts a move or lifts a halt.
+  claim @jobs.started == old @jobs.started
+  claim if message is :stop or old @halt is not none { @halt is not none }
+
+  match message {
+    :carton(number, product) => @record_carton(number, product)
+    :end(total) => @record_end(total)
+    :done(job) => @record_done(job, now)
+    :stop => @halt_for(:stopped)
+  }
+}
+
+// A fault outranks a stop, since the operator has to hear of it.
+pub fn Coordinator.halt_for(edit self, reason: Halt) {
+  if @halt is none or @halt == :stopped { @halt = reason }
+}
+
+// A report that skips a number is dropped, since an earlier one was lost. The scanner repeats both.
+fn Coordinator.record_carton(edit self, number: Size, product: Product) {
+  scanned = @jobs.line.scanned.size
+  if number == 0 or (@batch_size is some(total) and number > total) {
+    @halt_for(:contradicted)
+  } else if number <= scanned {
+    if @jobs.line.scanned[number - 1].product != product { @halt_for(:contradicted) }
+  } else if number == scanned + 1 {
+    @jobs.scan(product)
+  }
+}
+
+fn Coordinator.record_end(edit self, total: Size) {
+  if total < @jobs.line.scanned.size or (@batch_size is some(earlier) and earlier != total) {
+    @halt_for(:contradicted)
+  } else {
+    @batch_size = total
+  }
+}
+
+fn Coordinator.record_done(edit self, number: Int, now: MonotonicTime) {
+  job = @jobs.confirm(number) else return
+  @retries.cancel(number)
+  match job.move.action {
+    :divert => {
+      @diversions += 1
+      @back_at.push(now + @travel_time)
+    }
+    :feed(:recirculation) => _ = @back_at.remove(0)
+    :feed(:infeed) | :pick(_, _) => {}
+  }
+}
+
+pub fn Coordinator.has_whole_batch(self) -> Bool { @batch_size == @jobs.line.scanned.size }
+
+// Returns the jobs whose commands have to be sent again.
+pub fn Coordinator.repeat_overdue(edit self, now: MonotonicTime) -> List<Job> {
+  // A timeout only ever repeats a job as it was, under the same number.
+  claim every job in result { @jobs.underway.has(job) }
+  claim @jobs == old @jobs and @halt == old @halt
+
+  overdue = @retries.expire(now)
+  @jobs.underway.filter(job => overdue.has(job.number))
+}
+
+// Starts every move that can start now, and returns the jobs to send.
+pub fn Coordinator.start_moves(edit self, now: MonotonicTime) -> List<Job> {
+  claim if old @halt is not none { result.is_empty() and @jobs == old @jobs }
+  claim @halt == old @halt
+
+  var started = List<Job>()
+  if @is_winding_down() { return started }
+  while @decide(now) is :start(move) {
+    job = @jobs.start(move)
+    @retries.start(job.number, now)
+    started.push(job)
+  }
+
+  started
+}
+
+// If a job that was given up on is confirmed after all, the run carries on.
+fn Coordinator.is_winding_down(self) -> Bool { @halt is not none or @retries.has_given_up() }
+
+fn Coordinator.decide(self, now: MonotonicTime) -> Decision {
+  conditions = Conditions {
+    are_more_coming: not @has_whole_batch(),
+    is_loop_carton_back: @back_at.first() is some(time) and time <= now,
+  }
+
+  dispatch.decide(@jobs, conditions)
+}
+
+// When there may next be something to do, if no message comes first.
+pub fn Coordinator.next_wakeup(self, now: MonotonicTime) -> MonotonicTime? {
+  deadline = @retries.next_deadline()
+  back_at = @back_at.first() else return deadline
+  if back_at <= now { deadline } else { min(back_at, deadline else back_at) }
+}
+
+// Returns none until the run is over.
+pub fn Coordinator.outcome(self, now: MonotonicTime) -> Outcome? {
+  if @retries.next_deadline() is not none { return none }
+  if @is_winding_down() { return @outcome_so_far() }
+  if @decide(now) is :end(ending) { :ended(ending) } else { none }
+}
+
+// Ends the run at once, for when no more confirmations can come.
+pub fn Coordinator.abandon(edit self) -> Outcome {
+  if @halt is none { @halt = :disconnected }
+  @outcome_so_far()
+}
+
+fn Coordinator.outcome_so_far(self) -> Outcome {
+  if not @jobs.underway.is_empty() { return :unconfirmed }
+  if @halt != :contradicted and @jobs.line.is_complete() { return :ended(:complete) }
+  :halted(@halt else panic("with no job to give up on, only a halt ends a run early"))
+}

@@ -1,0 +1,96 @@
+import ./sample_lines { plan_of }
+
+// A coordinator with a clock that the test moves.
+type Run { plan: Plan, coordinator: Coordinator, now: MonotonicTime }
+
+fn Run.new(take plan: Plan) -> Run {
+  coordinator = Coordinator(plan, Patience { timeout: 10s, attempts: 2 })
+  Run { plan, coordinator, now: Clock.monotonic() }
+}
+
+// Passes on these lines from the equipment, and returns the commands that follow.
+fn Run.hear(edit self, lines: [Str]) -> List<Text> {
+  for text in lines {
+    @coordinator.receive(messages.parse(text) else panic("a message"), @now)
+  }
+
+  sent = @coordinator.repeat_overdue(@now) + @coordinator.start_moves(@now)
+  sent.map(job => messages.command(@plan, job))
+}
+
+fn Run.after(edit self, time: Duration) -> List<Text> {
+  @now = @now + time
+  @hear([])
+}
+
+fn Run.outcome(self) -> Outcome? { @coordinator.outcome(@now) }
+
+const pick_a = "pick 2 carton 1 lane 1 robot a layer 1 slot 1"
+const pick_b = "pick 4 carton 2 lane 2 robot b layer 1 slot 1"
+
+// Both robots are at work, and each has another carton to stack afterward.
+fn both_picking() -> Run {
+  var run = Run(plan_of([1, 1], 1, "xx", "yy"))
+  expect run.hear(["carton 1 x", "carton 2 y"]) == ["feed 1 carton 1 lane 1"]
+  expect run.hear(["done 1"]) == [pick_a, "feed 3 carton 2 lane 2"]
+  expect run.after(1s).is_empty()
+  expect run.hear(["done 3"]) == [pick_b]
+  run
+}
+
+test "a missed confirmation repeats the same command, and places one carton" {
+  var run = both_picking()
+  expect run.after(9s) == [pick_a]
+  expect run.hear(["done 2", "done 2", "done 99"]).is_empty()
+  expect run.coordinator.jobs.line.pallet_a.cartons.size == 1
+}
+
+test "a stop lets the moves underway finish, and starts no others" {
+  var run = both_picking()
+  expect run.hear(["stop", "carton 3 x", "done 2"]).is_empty() and run.outcome() is none
+  expect run.after(10s) == [pick_b]
+  expect run.hear(["done 4"]).is_empty() and run.outcome() == :halted(:stopped)
+}
+
+test "a silent robot ends the run, once the other has had its time too" {
+  var run = both_picking()
+  expect run.after(9s) == [pick_a] and run.after(1s) == [pick_b]
+  expect run.after(9s).is_empty() and run.outcome() is none
+  expect run.hear(["carton 3 y", "done 4"]).is_empty() and run.outcome() == :unconfirmed
+}
+
+test "the run carries on if that robot answers in the meantime" {
+  var run = both_picking()
+  expect run.after(9s) == [pick_a] and run.after(1s) == [pick_b] and run.after(9s).is_empty()
+  expect run.hear(["carton 3 x", "done 2"]) == ["feed 5 carton 3 lane 1"]
+}
+
+test "a diverted carton is called back when it has gone around" {
+  var run = Run(plan_of([1], 2, "yx", "", travel_ms: 3000))
+  expect run.hear(["carton 1 x", "carton 2 y", "end 2"]) == ["feed 1 carton 1 lane 1"]
+  expect run.hear(["done 1"]) == ["divert 2 carton 1 lane 1"]
+  expect run.hear(["done 2"]) == ["feed 3 carton 2 lane 1"]
+  expect run.hear(["done 3"]) == ["pick 4 carton 2 lane 1 robot a layer 1 slot 1"]
+  expect run.hear(["done 4"]).is_empty()
+  expect run.coordinator.next_wakeup(run.now) == run.now + 3s
+  expect run.after(3s) == ["recall 5 carton 1 lane 1"]
+  expect run.hear(["done 5"]) == ["pick 6 carton 1 lane 1 robot a layer 1 slot 2"]
+
+  // A stop that comes during the last move doesn't hide that the pallets are complete.
+  expect run.hear(["stop", "done 6"]).is_empty() and run.outcome() == :ended(:complete)
+}
+
+test "the scanner's reports count once each, and only in order" {
+  var run = Run(plan_of([3], 1, "z", ""))
+  _ = run.hear(["carton 1 x", "carton 3 z", "carton 1 x", "end 3"])
+  expect run.coordinator.jobs.line.scanned.size == 1 and not run.coordinator.has_whole_batch()
+  _ = run.hear(["carton 2 y", "carton 3 z", "end 3"])
+  expect run.coordinator.has_whole_batch() and run.coordinator.halt is none
+}
+
+test "a scanner that contradicts itself halts the run" {
+  var run = Run(plan_of([3], 1, "x", ""))
+  reports = each("carton 1 y", "carton 0 x", "end 0", "end 2,end 3", "end 1,carton 2 x")
+  expect run.hear(["carton 1 x"] + reports.split(',').list() + ["stop"]).is_empty()
+  expect run.outcome() == :halted(:contradicted)
+}
