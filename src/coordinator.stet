@@ -47,9 +47,11 @@ pub fn Coordinator.receive(edit self, message: Message, now: MonotonicTime) {
   }
 }
 
-// A fault outranks a stop, since the operator has to hear of it.
+// The first reason stands, except that the operator always has to hear of a contradiction.
 pub fn Coordinator.halt_for(edit self, reason: Halt) {
-  if @halt is none or @halt == :stopped { @halt = reason }
+  claim @halt is not none
+
+  if @halt is none or reason == :contradicted { @halt = reason }
 }
 
 // A report that skips a number is dropped, since an earlier one was lost. The scanner repeats both.
@@ -141,7 +143,7 @@ pub fn Coordinator.outcome(self, now: MonotonicTime) -> Outcome? {
 
 // Ends the run at once, for when no more confirmations can come.
 pub fn Coordinator.abandon(edit self) -> Outcome {
-  if @halt is none { @halt = :disconnected }
+  @halt_for(:disconnected)
   @outcome_so_far()
 }
 

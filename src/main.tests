@@ -1,5 +1,5 @@
 // These tests run the real main on a simulated machine.
-import server/scenarios { CommandResult, run_command }
+import server/scenarios { CommandResult, HostProcess, run_command, start_command, wait }
 
 test "a plan that's missing or wrong is refused" with scenarios {
   scenarios.run(main, autostart: false, files: [("wrong", `{"lanes": []}`)], () => {
@@ -12,5 +12,94 @@ test "a plan that's missing or wrong is refused" with scenarios {
       exit_code: 2,
       stderr: "palletizer: can't use the plan: \"lanes\": needs a lane\n",
     }
+  })
+}
+
+const small_plan = `
+  {
+    "lanes": [2],
+    "recirculation": {"capacity": 2, "travel_ms": 2000},
+    "pallets": {"a": [["cola"]], "b": [["tea"]]}
+  }
+  `
+
+// A running coordinator, and how much of its output has been looked at.
+type Session { process: HostProcess, read: Size = 0 }
+
+fn with_session(scene: fn(edit Session)) {
+  scenarios.run(main, autostart: false, files: [("plan", small_plan.bytes)], () => {
+    var session = Session { process: start_command("plan --timeout 10s --attempts 2") }
+    scene(edit session)
+  })
+}
+
+fn Session.output_after(edit self, time: Duration) -> Text {
+  wait(time)
+  output = @process.stdout()
+  copy output[replace(edit @read, output.size)..]
+}
+
+fn Session.say(edit self, text: Str) -> Text {
+  @process.type_text(text)
+  @output_after(100ms)
+}
+
+fn Session.start_picking(edit self) {
+  expect @say("carton 1 cola\n") == "seen 1\nfeed 1 carton 1 lane 1\n"
+  expect @say("done 1\n") == "pick 2 carton 1 lane 1 robot a layer 1 slot 1\n"
+}
+
+test "a run with a jam, from start to end" with scenarios {
+  with_session((edit session) => {
+    expect session.say("carton 1 soap\ncarton 2 cola\ncarton 3 tea\nend 3\n")
+      == "seen all\nfeed 1 carton 1 lane 1\n"
+    expect session.say("done 1\n") == "feed 2 carton 2 lane 1\n"
+    expect session.say("done 2\n") == "divert 3 carton 1 lane 1\n"
+    expect session.say("done 3\n")
+      == "pick 4 carton 2 lane 1 robot a layer 1 slot 1\nfeed 5 carton 3 lane 1\n"
+    expect session.say("done 5\ndone 4\n") == "pick 6 carton 3 lane 1 robot b layer 1 slot 1\n"
+    expect session.say("done 6\n") == "" and session.process.exit_code() == 0
+    expect session.process.stderr() == """
+      complete: both pallets are stacked
+      pallet a (complete): 2 cola
+      pallet b (complete): 3 tea
+      lane 1: empty
+      loop: 1 soap
+      infeed: empty
+      diversions: 1
+
+      """
+  })
+}
+
+test "a move that's never confirmed is repeated, and then reported" with scenarios {
+  with_session((edit session) => {
+    session.start_picking()
+    expect session.output_after(9s) == ""
+    expect session.output_after(2s) == "pick 2 carton 1 lane 1 robot a layer 1 slot 1\n"
+    expect session.output_after(10s) == "" and session.process.exit_code() == 3
+    expect session.process.stderr() == """
+      move 2 isn't confirmed, so asking again
+      unconfirmed: check by hand whether these moves were made
+        pick 2 carton 1 lane 1 robot a layer 1 slot 1
+      pallet a (needs cola): empty
+      pallet b (needs tea): empty
+      lane 1: 1 cola (unconfirmed)
+      loop: empty
+      infeed: empty
+      diversions: 0
+
+      """
+  })
+}
+
+test "a signal lets the move underway finish, and starts no other" with scenarios {
+  with_session((edit session) => {
+    session.start_picking()
+    session.process.signal(each(:int, :term, :hup))
+    expect session.say("carton 2 tea\n") == "seen 2\n" and session.process.exit_code() is none
+    expect session.say("done 2\n") == "" and session.process.exit_code() == 4
+    expect session.process.stderr().starts_with("stopped: ")
+    expect session.process.stderr().contains("pallet a (complete): 1 cola\n")
   })
 }

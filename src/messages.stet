@@ -37,4 +37,6 @@ pub fn command(plan: Plan, job: Job) -> Text {
 }
 
 // Tells the scanner how many of its reports have been recorded.
-pub fn acknowledgment(scanned: Size) -> Text { "seen {scanned}" }
+pub fn acknowledgment(scanned: Size, is_whole_batch: Bool) -> Text {
+  if is_whole_batch { "seen all" } else { "seen {scanned}" }
+}

@@ -1,0 +1,93 @@
+// Runs a Coordinator against the equipment, which is on standard input and output. One loop waits
+// for messages, timers and signals together.
+import io
+import sockets
+import streams
+import system
+import tasks
+import ./coordinator { Coordinator, Outcome }
+import ./messages
+import ./plan { Plan }
+import ./retries { Patience }
+
+type Link {
+  plan: Plan,
+  coordinator: Coordinator,
+  write_timeout: Duration,
+  lines: streams.LineReader,
+  owes_acknowledgment: Bool = false,
+  can_write: Bool = true,
+}
+
+pub fn run(plan: Plan, patience: Patience, signals: sockets.SignalQueue) -> (Coordinator, Outcome) {
+  var link = Link {
+    plan,
+    coordinator: Coordinator(plan, patience),
+    write_timeout: patience.timeout,
+    lines: streams.LineReader.new(system.no_limit),
+  }
+
+  outcome = link.run_to_end(signals)
+  (take link.coordinator, outcome)
+}
+
+fn Link.run_to_end(edit self, signals: sockets.SignalQueue) -> Outcome {
+  loop {
+    now = Clock.monotonic()
+    @send_due(now)
+    if @coordinator.outcome(now) is some(outcome) { return outcome }
+
+    wait = if @coordinator.next_wakeup(now) is some(time) { time - now } else { forever }
+    (input, signal) = tasks.race(() => Stdin.read(64 * 1024), () => signals.next(wait))
+    if signal is not none { @coordinator.halt_for(:stopped) }
+    match take input {
+      :ok(chunk) => @receive(chunk)
+      :timed_out | :canceled => {}
+      // A last line with no ending is dropped, since "done 1" may be what's left of "done 12".
+      :closed | :failed(_) | :malformed => return @coordinator.abandon()
+    }
+  }
+}
+
+fn Link.receive(edit self, take chunk: List<u8>) {
+  now = Clock.monotonic()
+  while @lines.next_from_buffer(edit chunk, false) catch _ { panic("lines have no limit") } {
+    message = messages.parse(@lines.line()) else {
+      if not @lines.line().trim().is_empty() {
+        Log.line("can't read line {@lines.number}: {@lines.line().utf8_lossy()}")
+      }
+
+      continue
+    }
+
+    if message is :carton(_, _) | :end(_) { @owes_acknowledgment = true }
+    @coordinator.receive(message, now)
+  }
+}
+
+fn Link.send_due(edit self, now: MonotonicTime) {
+  var output = ""
+  if replace(edit @owes_acknowledgment, false) {
+    scanned = @coordinator.jobs.line.scanned.size
+    output.add("{messages.acknowledgment(scanned, @coordinator.has_whole_batch())}\n")
+  }
+
+  for job in @coordinator.repeat_overdue(now) {
+    Log.line("move {job.number} isn't confirmed, so asking again")
+    output.add("{messages.command(@plan, job)}\n")
+  }
+
+  for job in @coordinator.start_moves(now) { output.add("{messages.command(@plan, job)}\n") }
+  @write(output)
+}
+
+// After a write fails, the moves underway still get their time to be confirmed. Nothing more is
+// written, since it might join a command that was cut off.
+fn Link.write(edit self, output: Str) {
+  if output.is_empty() or not @can_write { return }
+  tasks.limit_waits(@write_timeout, () => io.write_stdout(output)) catch e {
+    Log.line("can't write to the equipment: {e}")
+    @can_write = false
+    @coordinator.halt_for(:disconnected)
+  }
+}

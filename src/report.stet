@@ -1,0 +1,61 @@
+// The operator's account of a finished run: how it ended, and where every carton is.
+import ./coordinator { Coordinator, Outcome }
+import ./jobs { Jobs }
+import ./line { Carton }
+import ./messages
+import ./plan { Plan, Robot }
+
+table headline(outcome: Outcome) -> Str {
+  :ended(:complete)      => "complete: both pallets are stacked"
+  :ended(:jammed)        => "jammed: no diversion can free a needed carton"
+  :ended(:short)         => "short: the batch has no carton that either robot needs next"
+  :halted(:stopped)      => "stopped: every move that was underway has finished"
+  :halted(:disconnected) => "disconnected: the link to the equipment was lost"
+  :halted(:contradicted) => "contradicted: the scanner's reports disagree"
+  :unconfirmed           => "unconfirmed: check by hand whether these moves were made"
+}
+
+pub table exit_code(outcome: Outcome) -> u8 {
+  :ended(:complete)                 => 0
+  :ended(:jammed) or :ended(:short) => 1
+  :halted(:disconnected) or :halted(:contradicted) or :unconfirmed => 3
+  :halted(:stopped)                 => 4
+}
+
+pub fn account(plan: Plan, run: Coordinator, outcome: Outcome) -> Text {
+  jobs = run.jobs
+  var lines: List<Text> = [headline(outcome)]
+  for job in jobs.underway { lines.push("  {messages.command(plan, job)}") }
+
+  // An unconfirmed move takes the headline, but mustn't hide that the scanner is in doubt.
+  if outcome == :unconfirmed and run.halt == :contradicted {
+    lines.push(headline(:halted(:contradicted)))
+  }
+
+  for robot in Robot.all { lines.push(pallet_line(jobs, robot)) }
+  for index, lane in jobs.line.lanes {
+    lines.push("lane {index + 1}: {listing(jobs, lane.cartons)}")
+  }
+
+  lines.push("loop: {listing(jobs, jobs.line.recirculation.cartons)}")
+  lines.push("infeed: {listing(jobs, jobs.line.infeed)}")
+  lines.push("diversions: {run.diversions}")
+  lines.join("\n")
+}
+
+fn pallet_line(jobs: Jobs, robot: Robot) -> Text {
+  pallet = jobs.line.pallet(robot)
+  progress = if pallet.needed() is some(product) { "needs {product}" } else { "complete" }
+  "pallet {robot.name} ({progress}): {listing(jobs, pallet.cartons)}"
+}
+
+fn listing(jobs: Jobs, cartons: [Carton]) -> Text {
+  if cartons.is_empty() { return "empty" }
+  cartons.map(carton => describe(jobs, carton)).join(", ")
+}
+
+// A carton whose move is unconfirmed is listed where it was last known to be.
+fn describe(jobs: Jobs, carton: Carton) -> Text {
+  is_in_doubt = jobs.underway.any(job => job.move.carton == carton)
+  "{carton.number} {carton.product}" + if is_in_doubt { " (unconfirmed)" } else { "" }
+}
