@@ -103,3 +103,55 @@ test "a signal lets the move underway finish, and starts no other" with scenario
     expect session.process.stderr().contains("pallet a (complete): 1 cola\n")
   })
 }
+
+test "lines may come in pieces, and one that can't be read is skipped" with scenarios {
+  with_session((edit session) => {
+    expect session.say("\nhello\ncarton 1 co") == ""
+    expect session.say("la\r\n") == "seen 1\nfeed 1 carton 1 lane 1\n"
+    expect session.process.stderr() == "can't read line 2: hello\n"
+  })
+}
+
+test "a confirmation that's cut off by the end of input doesn't count" with scenarios {
+  with_session((edit session) => {
+    session.start_picking()
+    _ = session.say("done 2")
+    session.process.close_input()
+    expect session.process.wait_for_exit(1s) == 3
+    expect session.process.stderr().contains("lane 1: 1 cola (unconfirmed)\n")
+  })
+}
+
+test "confirmations are still taken after the equipment stops reading" with scenarios {
+  with_session((edit session) => {
+    session.start_picking()
+    session.process.close_output()
+    _ = session.say("carton 2 soap\n")
+    _ = session.say("done 2\n")
+    expect session.process.exit_code() == 3
+    expect session.process.stderr().contains("disconnected: ")
+    expect session.process.stderr().contains("pallet a (complete): 1 cola\n")
+  })
+}
+
+// The exit code and the first line of the report, when this is all that the equipment says.
+fn ending(input: Str, options: Str = "") -> (Int, Text) {
+  result = run_command("plan {options}", input: input)
+  (result.exit_code, copy result.stderr.lines()[0])
+}
+
+test "each way to end has its own message" with scenarios {
+  scenarios.run(main, autostart: false, files: [("plan", small_plan.bytes)], () => {
+    expect ending("carton 1 x\ncarton 2 x\ncarton 3 x\ncarton 4 tea\n")
+      == (1, "jammed: no diversion can free a needed carton")
+    expect ending("carton 1 x\nend 1\n")
+      == (1, "short: the batch has no carton that either robot needs next")
+    expect ending("") == (3, "disconnected: the link to the equipment was lost")
+    expect ending("carton 1 x\ncarton 1 y\n") == (3, "contradicted: the scanner's reports disagree")
+    expect ending("stop\n") == (4, "stopped: every move that was underway has finished")
+    expect ending("", "--timeout 0s")
+      == (2, "palletizer: --timeout: has to be more than 0s (see --help)")
+    expect ending("", "--attempts 0")
+      == (2, "palletizer: --attempts: has to be at least 1 (see --help)")
+  })
+}
