@@ -155,3 +155,13 @@ test "each way to end has its own message" with scenarios {
       == (2, "palletizer: --attempts: has to be at least 1 (see --help)")
   })
 }
+
+test "an unconfirmed move doesn't hide that the scanner contradicted itself" with scenarios {
+  with_session((edit session) => {
+    session.start_picking()
+    _ = session.say("carton 1 tea\n")
+    expect session.process.wait_for_exit(1m) == 3
+    expect session.process.stderr().contains("unconfirmed: ")
+    expect session.process.stderr().contains("contradicted: ")
+  })
+}

@@ -8,3 +8,7 @@ code=0
 "$PROGRAM" missing 2> err || code=$?
 [ "$code" = 2 ]
 grep -q 'no such file or folder' err
+
+"$(dirname "$0")/../examples/demo.sh" "$PROGRAM" 2> shown
+grep -q '^divert ' shown
+grep -q '^complete: ' shown

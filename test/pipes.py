@@ -1,0 +1,95 @@
+#!/usr/bin/env python3
+"""Runs the built program, $PROGRAM, over real pipes: a large batch, a signal and a stalled reader."""
+import json
+import os
+import random
+import signal
+import subprocess
+from collections import deque
+
+
+def start(lanes, loop, a, b, *options):
+    plan = {
+        "lanes": lanes,
+        "recirculation": {"capacity": loop, "travel_ms": 0},
+        "pallets": {"a": a, "b": b},
+    }
+    with open("plan.json", "w") as file:
+        json.dump(plan, file)
+    with open("report", "w") as report:
+        return subprocess.Popen(
+            [os.environ["PROGRAM"], "plan.json", *options],
+            stdin=subprocess.PIPE, stdout=subprocess.PIPE, stderr=report, text=True,
+        )
+
+
+def say(process, text):
+    process.stdin.write(text)
+    process.stdin.flush()
+
+
+def expect_ending(process, code, text):
+    actual = process.wait(60)
+    with open("report") as file:
+        report = file.read()
+    assert actual == code and text in report, (actual, report[:500])
+
+
+def large_batch(size=10_000, lane_count=12, lane_capacity=8, loop_capacity=1000):
+    rng = random.Random(1)
+    batch = [f"p{rng.randrange(40)}" for _ in range(size)]
+    orders = {"a": batch[0::2], "b": batch[1::2]}
+    for at in range(0, size, 200):
+        batch[at:at + 200] = rng.sample(batch[at:at + 200], len(batch[at:at + 200]))
+    layers = [[order[at:at + 10] for at in range(0, len(order), 10)] for order in orders.values()]
+
+    process = start([lane_capacity] * lane_count, loop_capacity, *layers)
+    say(process, "".join(f"carton {n} {p}\n" for n, p in enumerate(batch, 1)) + f"end {size}\n")
+    infeed, loop = deque(range(1, size + 1)), deque()
+    lanes = [deque() for _ in range(lane_count)]
+    stacked = {"a": [], "b": []}
+    for line in process.stdout:
+        words = line.split()
+        if words[0] == "seen":
+            continue
+        carton, lane = int(words[3]), lanes[int(words[5]) - 1]
+        assert {"feed": infeed, "recall": loop}.get(words[0], lane).popleft() == carton
+        if words[0] == "pick":
+            stacked[words[7]].append(batch[carton - 1])
+        else:
+            (loop if words[0] == "divert" else lane).append(carton)
+        assert len(lane) <= lane_capacity and len(loop) <= loop_capacity
+        say(process, f"done {words[1]}\n")
+
+    expect_ending(process, 0, "complete: ")
+    assert stacked == orders
+
+
+def signal_during_a_move():
+    process = start([2], 1, [["x"]], [], "--timeout", "200ms", "--attempts", "1000")
+    say(process, "carton 1 x\n")
+    assert process.stdout.readline() == "seen 1\n"
+    feed = "feed 1 carton 1 lane 1\n"
+    assert process.stdout.readline() == feed
+    process.send_signal(signal.SIGTERM)
+    assert process.stdout.readline() == feed and process.stdout.readline() == feed
+    say(process, "done 1\n")
+    assert all(line == feed for line in process.stdout)
+    expect_ending(process, 4, "lane 1: 1 x\n")
+
+
+def equipment_that_stops_reading():
+    process = start([2], 1, [["x"]], [], "--timeout", "200ms")
+    # Fill the pipe, as a backlog of unread commands would.
+    with open(f"/proc/self/fd/{process.stdout.fileno()}", "wb", buffering=0) as output:
+        os.set_blocking(output.fileno(), False)
+        while output.write(b"-" * 4096):
+            pass
+    say(process, "carton 1 x\n")
+    expect_ending(process, 3, "infeed: 1 x (unconfirmed)\n")
+
+
+if __name__ == "__main__":
+    large_batch()
+    signal_during_a_move()
+    equipment_that_stops_reading()
