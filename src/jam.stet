@@ -4,7 +4,7 @@
 // those that come back from the loop join a lane behind the needed carton. So the only cartons that
 // have to be diverted are those that are in front of it, or that are forced in front of it.
 import ./lane_choice { best_lane }
-import ./line { Carton, Line, Move, Source }
+import ./line { Carton, Line, Move, Pallet, Source, lane_room, room_in }
 
 // A way to free one carton: by the front of `lane`. The carton is waiting at `source`, or is in
 // that lane already if there's none, and has `ahead` cartons in front of it there.
@@ -13,11 +13,56 @@ pub data Route { source: Source?, ahead: Size, lane: Size }
 pub data Diversion { route: Route, count: Int }
 
 pub fn is_needed(line: Line, carton: Carton) -> Bool {
+  claim result == is_next_on_a_pallet(line, carton)
+
   line.pallet_a.needed() == carton.product or line.pallet_b.needed() == carton.product
+}
+
+// Whether a route is for a carton that a robot needs next.
+pub spec fn is_for_needed(line: Line, route: Route) -> Bool {
+  if route.lane >= line.lanes.size { return false }
+  cartons = match route.source {
+    none => line.lanes[route.lane].cartons
+    some(:infeed) => line.infeed
+    some(:recirculation) => line.recirculation.cartons
+  }
+
+  route.ahead < cartons.size and is_next_on_a_pallet(line, cartons[route.ahead])
+}
+
+pub spec fn is_next_on_a_pallet(line: Line, carton: Carton) -> Bool {
+  is_next_on(line.pallet_a, carton) or is_next_on(line.pallet_b, carton)
+}
+
+spec fn is_next_on(pallet: Pallet, carton: Carton) -> Bool {
+  pallet.cartons.size < pallet.order.size and pallet.order[pallet.cartons.size] == carton.product
+}
+
+// These two say for proofs what `count_diversions` works out.
+pub spec fn can_follow(line: Line, route: Route) -> Bool {
+  if route.lane >= line.lanes.size { return false }
+  lane = line.lanes[route.lane]
+  room = lane_room(line) + room_in(line.recirculation)
+  match route.source {
+    none => route.ahead == 0 or room > 0
+    some(:recirculation) =>
+      room > 0 and (route.ahead > 0 or room_in(lane) > 0 or room_in(line.recirculation) > 0)
+    some(:infeed) => room >= route.ahead + 2 or (room == route.ahead + 1 and lane.capacity == 1)
+  }
+}
+
+pub spec fn cost(line: Line, route: Route) -> Int {
+  if route.source is none or route.lane >= line.lanes.size { return route.ahead }
+  lane = line.lanes[route.lane]
+  lane.cartons.size + max(route.ahead - (lane_room(line) - room_in(lane)), 0)
 }
 
 // How many cartons this route diverts, or none if it can't be followed.
 fn count_diversions(line: Line, route: Route, room_in_lanes: Int) -> Int? {
+  proved require route.lane < line.lanes.size and room_in_lanes == lane_room(line)
+  claim (result is not none) == can_follow(line, route)
+  claim if result is some(count) { count == cost(line, route) }
+
   lane = line.lanes[route.lane]
   room = room_in_lanes + line.recirculation.room()
   is_possible = match route.source {
@@ -41,13 +86,26 @@ fn count_diversions(line: Line, route: Route, room_in_lanes: Int) -> Int? {
 }
 
 fn cheapest(line: Line, routes: [Route]) -> Diversion? {
+  proved require every route in routes { route.lane < line.lanes.size }
+  claim if result is some(chosen) {
+    routes.has(chosen.route)
+      and can_follow(line, chosen.route)
+      and chosen.count == cost(line, chosen.route)
+  }
+
+  claim every route in routes {
+    if can_follow(line, route) { result is some(chosen) and chosen.count <= cost(line, route) }
+  }
+
   room_in_lanes = line.room_in_lanes()
-  routes
-    .filter_map(route => Diversion {
-      route,
-      count: try count_diversions(line, route, room_in_lanes),
-    })
-    .min_by(diversion => diversion.count)
+  var best: Diversion? = none
+  for route in routes {
+    count = count_diversions(line, route, room_in_lanes) else continue
+    if best is some(so_far) and so_far.count <= count { continue }
+    best = Diversion { route, count }
+  }
+
+  best
 }
 
 fn routes_by_each_lane(line: Line, source: Source, ahead: Size) -> List<Route> {
@@ -56,6 +114,17 @@ fn routes_by_each_lane(line: Line, source: Source, ahead: Size) -> List<Route> {
 
 // The routes for the first needed carton at `source`, after passing over `skipped` cartons.
 fn routes_from(line: Line, source: Source, skipped: Size = 0) -> List<Route> {
+  claim every route in result { is_for_needed(line, route) }
+  claim every other: Route {
+    if is_for_needed(line, other) and other.source == source and other.ahead >= skipped {
+      any route in result {
+        route.source == source
+          and route.lane == other.lane
+          and skipped <= route.ahead <= other.ahead
+      }
+    }
+  }
+
   waiting = line.waiting(source)
   if skipped >= waiting.size { return [] }
   found = waiting[skipped..].find_where(carton => is_needed(line, carton)) else return []
@@ -63,6 +132,15 @@ fn routes_from(line: Line, source: Source, skipped: Size = 0) -> List<Route> {
 }
 
 fn routes_within_lanes(line: Line) -> List<Route> {
+  claim every route in result { is_for_needed(line, route) }
+  claim every other: Route {
+    if is_for_needed(line, other) and other.source is none {
+      any route in result {
+        route.source is none and route.lane == other.lane and route.ahead <= other.ahead
+      }
+    }
+  }
+
   var routes = List<Route>()
   for lane, queue in line.lanes {
     if queue.cartons.find_where(carton => is_needed(line, carton)) is some(ahead) {
@@ -76,6 +154,18 @@ fn routes_within_lanes(line: Line) -> List<Route> {
 // Returns none if no scanned carton that a robot needs can be freed. A tie goes to a carton in a
 // lane, then one on the loop, then one on the infeed, and after that to the lowest lane.
 pub fn best_diversion(line: Line) -> Diversion? {
+  claim if result is some(chosen) {
+    is_for_needed(line, chosen.route)
+      and can_follow(line, chosen.route)
+      and chosen.count == cost(line, chosen.route)
+  }
+
+  claim every route: Route {
+    if is_for_needed(line, route) and can_follow(line, route) {
+      result is some(chosen) and chosen.count <= cost(line, route)
+    }
+  }
+
   routes = routes_within_lanes(line)
     + routes_from(line, :recirculation)
     // The first carton on a full loop can't wait for a lane to be cleared, but a later one can.

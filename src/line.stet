@@ -81,7 +81,14 @@ pub fn Line.waiting(self, source: Source) -> [Carton] {
   }
 }
 
-pub fn Line.room_in_lanes(self) -> Int { @lanes.sum(lane => lane.room()) }
+pub spec fn room_in(queue: Queue) -> Int { queue.capacity - queue.cartons.size }
+pub spec fn lane_room(line: Line) -> Int { line.lanes.sum(lane => room_in(lane)) }
+
+pub fn Line.room_in_lanes(self) -> Int {
+  claim result == lane_room(self)
+
+  @lanes.sum(lane => lane.room())
+}
 
 pub fn Line.is_complete(self) -> Bool { @pallet_a.needed() is none and @pallet_b.needed() is none }
 
