@@ -115,9 +115,55 @@ pub fn Line.allows(self, move: Move) -> Bool {
   }
 }
 
+// What a conveyor move is: one carton leaves the front of a queue for the back of another that has
+// room, and nothing else changes.
+pub spec fn is_conveyed(before: Line, move: Move, after: Line) -> Bool {
+  if move.lane >= before.lanes.size or after.lanes.size != before.lanes.size { return false }
+  lane = before.lanes[move.lane]
+  lane_after = after.lanes[move.lane]
+  is_moved = match move.action {
+    :feed(:infeed) => is_passed(move.carton, before.infeed, after.infeed, lane, lane_after)
+      and after.recirculation == before.recirculation
+    :feed(:recirculation) => after.infeed == before.infeed
+      and is_passed(
+        move.carton, before.recirculation.cartons, after.recirculation.cartons, lane, lane_after,
+      )
+    :divert => after.infeed == before.infeed
+      and is_passed(
+        move.carton, lane.cartons, lane_after.cartons, before.recirculation, after.recirculation,
+      )
+    :pick(_, _) => false
+  }
+
+  is_moved
+    and after.lanes == before.lanes.with_item_at(move.lane, lane_after)
+    and lane_after.capacity == lane.capacity
+    and after.recirculation.capacity == before.recirculation.capacity
+    and after.pallet_a == before.pallet_a
+    and after.pallet_b == before.pallet_b
+}
+
+spec fn is_passed(
+  carton: Carton,
+  from: [Carton],
+  from_after: [Carton],
+  to: Queue,
+  to_after: Queue,
+) -> Bool {
+  from.size > 0
+    and from[0] == carton
+    and from_after == from[1..]
+    and room_in(to) > 0
+    and to_after.cartons == to.cartons + [carton]
+}
+
 // Records that the equipment has made a move.
 pub fn Line.apply(edit self, move: Move) {
   proved require @allows(move)
+  claim if move.action is not :pick(_, _) { is_conveyed(old self, move, self) }
+  claim if move.action is :pick(robot, _) {
+    @pallet(robot).cartons == old @pallet(robot).cartons + [move.carton]
+  }
 
   edit lane = @lanes[move.lane].cartons
   match move.action {
