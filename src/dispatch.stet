@@ -19,7 +19,29 @@ pub data Conditions {
   is_loop_carton_back: Bool,  // The first carton on the loop has had time to get around it.
 }
 
+spec fn is_stuck(line: Line) -> Bool {
+  every lane in 0..line.lanes.size { not jam.has_needed_in_front(line, lane) }
+}
+
 pub fn decide(jobs: Jobs, conditions: Conditions) -> Decision {
+  claim if result is :start(move) { jobs.can_start(move) }
+  claim if result is :end(_) { jobs.underway.is_empty() }
+  claim if result == :end(:complete) { jobs.line.is_complete() }
+
+  // A carton is diverted only when nothing is moving and neither robot has one to take, and then
+  // by the best route, if any scanned carton has one.
+  claim if result is :start(move) and move.action is :divert {
+    jobs.underway.is_empty()
+      and is_stuck(jobs.line)
+      and if jam.best_diversion(jobs.line) is some(best) {
+        jam.is_along(jobs.line, best.route, move)
+      }
+  }
+
+  claim if result == :end(:jammed) or result == :end(:short) {
+    jam.best_diversion(jobs.line) is none
+  }
+
   if next_pick(jobs) is some(pick) { return :start(pick) }
   if jobs.is_busy(:conveyor) { return :wait }
   if jobs.underway.is_empty() { return when_idle(jobs.line, conditions) }
@@ -35,6 +57,13 @@ pub fn decide(jobs: Jobs, conditions: Conditions) -> Decision {
 fn next_pick(jobs: Jobs) -> Move? { pick_for(jobs, :a) else pick_for(jobs, :b) }
 
 fn pick_for(jobs: Jobs, robot: Robot) -> Move? {
+  claim if result is some(move) { move.action is :pick(_, _) and jobs.can_start(move) }
+  claim if result is none and jobs.underway.is_empty() {
+    every queue in jobs.line.lanes {
+      if queue.cartons.first() is some(front) { jobs.line.pallet(robot).needed() != front.product }
+    }
+  }
+
   position = jobs.line.pallet(robot).cartons.size
   for lane, queue in jobs.line.lanes {
     carton = queue.cartons.first() else continue
@@ -54,8 +83,9 @@ fn feed_ahead(line: Line, source: Source) -> Move? {
   Move { action: :feed(source), carton, lane: try lane_in_order(line, carton) }
 }
 
-// Nothing is moving, and no robot can pick.
 fn when_idle(line: Line, conditions: Conditions) -> Decision {
+  proved require is_stuck(line)
+
   if line.is_complete() { return :end(:complete) }
   if jam.best_diversion(line) is some(diversion) {
     return follow(line, diversion.route, conditions)
@@ -70,6 +100,8 @@ fn when_idle(line: Line, conditions: Conditions) -> Decision {
 }
 
 fn follow(line: Line, route: jam.Route, conditions: Conditions) -> Decision {
+  proved require jam.can_follow(line, route) and jam.has_move(line, route)
+
   move = jam.next_move(line, route)
   if move.action == :feed(:recirculation) and not conditions.is_loop_carton_back { return :wait }
   :start(move)

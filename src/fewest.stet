@@ -1,5 +1,7 @@
 // The proof that jam.stet's arithmetic is right. Nothing here runs.
-import ./jam { Route, best_diversion, can_follow, cost, is_for_needed, is_next_on_a_pallet }
+import ./jam {
+  Route, best_diversion, can_follow, cost, has_move, is_along, is_for_needed, has_needed_in_front,
+}
 import ./line { Line, Move, is_conveyed, lane_room, room_in }
 
 spec fn diverted(move: Move) -> Int {
@@ -10,12 +12,6 @@ spec fn diverted(move: Move) -> Int {
 spec fn is_sequence(lines: [Line], moves: [Move]) -> Bool {
   lines.size == moves.size + 1
     and every at, move in moves { is_conveyed(lines[at], move, lines[at + 1]) }
-}
-
-spec fn has_needed_in_front(line: Line, lane: Size) -> Bool {
-  lane < line.lanes.size
-    and line.lanes[lane].cartons.size > 0
-    and is_next_on_a_pallet(line, line.lanes[lane].cartons[0])
 }
 
 spec fn can_free_within(line: Line, diversions: Int) -> Bool {
@@ -84,4 +80,31 @@ proof fn a_move_saves_no_more_than_it_diverts(before: Line, move: Move, after: L
   prove is_for_needed(before, earlier)
   prove can_follow(before, earlier)
   prove cost(before, earlier) <= cost(after, route) + diverted(move)
+}
+
+// The count that `best_diversion` gives is honest: each move along its route leaves a way to
+// finish within what's left of that count.
+pub proof fn following_keeps_the_count(before: Line, move: Move, after: Line, route: Route) {
+  require is_for_needed(before, route) and can_follow(before, route) and has_move(before, route)
+  require is_along(before, route, move) and is_conveyed(before, move, after)
+  claim best_diversion(after) is some(best) and best.count <= cost(before, route) - diverted(move)
+
+  // Where the same carton is after the move.
+  later = match move.action {
+    :feed(source) if route.source == source and route.ahead == 0 => Route {
+      source: none,
+      ahead: before.lanes[route.lane].cartons.size,
+      lane: route.lane,
+    }
+    :feed(source) if route.source == source => Route { ..route, ahead: route.ahead - 1 }
+    :divert if route.source is none => Route { ..route, ahead: route.ahead - 1 }
+    else => route
+  }
+
+  prove lane_room(after) == lane_room(before) + if move.action is :divert { 1 } else { -1 }
+  prove lane_room(before) >= room_in(before.lanes[route.lane])
+  prove lane_room(after) >= room_in(after.lanes[route.lane])
+  prove is_for_needed(after, later)
+  prove can_follow(after, later)
+  prove cost(after, later) <= cost(before, route) - diverted(move)
 }

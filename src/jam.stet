@@ -30,7 +30,13 @@ pub spec fn is_for_needed(line: Line, route: Route) -> Bool {
   route.ahead < cartons.size and is_next_on_a_pallet(line, cartons[route.ahead])
 }
 
-pub spec fn is_next_on_a_pallet(line: Line, carton: Carton) -> Bool {
+pub spec fn has_needed_in_front(line: Line, lane: Size) -> Bool {
+  lane < line.lanes.size
+    and line.lanes[lane].cartons.size > 0
+    and is_next_on_a_pallet(line, line.lanes[lane].cartons[0])
+}
+
+spec fn is_next_on_a_pallet(line: Line, carton: Carton) -> Bool {
   is_next_on(line.pallet_a, carton) or is_next_on(line.pallet_b, carton)
 }
 
@@ -176,18 +182,51 @@ pub fn best_diversion(line: Line) -> Diversion? {
 
 // The best diversion for a needed carton that hasn't been scanned, if it's the next one to be.
 pub fn best_diversion_for_unscanned(line: Line) -> Diversion? {
+  claim if result is some(chosen) {
+    chosen.route.source == :infeed and can_follow(line, chosen.route)
+  }
+
   cheapest(line, routes_by_each_lane(line, :infeed, line.infeed.size))
 }
 
-// The next conveyor move along a route that can be followed, and that has a carton in its way or
-// has yet to reach its lane.
+// Whether there's a carton to move: one in the way, or one that has yet to enter a lane.
+pub spec fn has_move(line: Line, route: Route) -> Bool {
+  match route.source {
+    none => route.lane < line.lanes.size and 0 < route.ahead < line.lanes[route.lane].cartons.size
+    some(:infeed) => line.infeed.size > 0
+    some(:recirculation) => line.recirculation.cartons.size > 0
+  }
+}
+
+// The moves that keep to a route. Its lane takes a carton that's ahead only when no other lane can.
+pub spec fn is_along(line: Line, route: Route, move: Move) -> Bool {
+  if route.lane >= line.lanes.size { return false }
+  lane = line.lanes[route.lane]
+  is_only_lane = route.ahead == 0 or lane_room(line) == room_in(lane)
+  match move.action {
+    :feed(source) if route.source == source => if move.lane == route.lane {
+      is_only_lane
+    } else {
+      route.ahead > 0
+    }
+    :feed(:recirculation) => route.source is none or (route.ahead == 0 and move.lane != route.lane)
+    :divert =>
+      move.lane == route.lane and (route.source is none or (is_only_lane and room_in(lane) == 0))
+    :feed(:infeed) | :pick(_, _) => false
+  }
+}
+
 pub fn next_move(line: Line, route: Route) -> Move {
+  proved require can_follow(line, route) and has_move(line, route)
+  claim line.allows(result) and is_along(line, route, result)
+
   source = route.source else return divert_or_make_room(line, route.lane)
   carton = line.waiting(source)[0]
   if route.ahead > 0 and best_lane(line, carton, avoiding: route.lane) is some(other) {
     return Move { action: :feed(source), carton, lane: other }
   }
 
+  prove route.ahead == 0 or lane_room(line) == room_in(line.lanes[route.lane])
   if line.lanes[route.lane].room() == 0 { return divert_or_make_room(line, route.lane) }
   Move { action: :feed(source), carton, lane: route.lane }
 }

@@ -54,7 +54,7 @@ pub fn Jobs.scan(edit self, product: Product) {
 }
 
 pub fn Jobs.start(edit self, move: Move) -> Job {
-  require @can_start(move)
+  proved require @can_start(move)
   claim result.move == move and result.number > old @started
   claim @underway == old @underway + [result] and @line == old @line
 
