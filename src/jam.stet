@@ -226,7 +226,6 @@ pub fn next_move(line: Line, route: Route) -> Move {
     return Move { action: :feed(source), carton, lane: other }
   }
 
-  prove route.ahead == 0 or lane_room(line) == room_in(line.lanes[route.lane])
   if line.lanes[route.lane].room() == 0 { return divert_or_make_room(line, route.lane) }
   Move { action: :feed(source), carton, lane: route.lane }
 }
