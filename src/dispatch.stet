@@ -23,23 +23,31 @@ spec fn is_stuck(line: Line) -> Bool {
   every lane in 0..line.lanes.size { not jam.has_needed_in_front(line, lane) }
 }
 
+spec fn is_at_standstill(jobs: Jobs) -> Bool { jobs.underway.is_empty() and is_stuck(jobs.line) }
+
 pub fn decide(jobs: Jobs, conditions: Conditions) -> Decision {
   claim if result is :start(move) { jobs.can_start(move) }
   claim if result is :end(_) { jobs.underway.is_empty() }
   claim if result == :end(:complete) { jobs.line.is_complete() }
 
-  // A carton is diverted only when nothing is moving and neither robot has one to take, and then
-  // by the best route, if any scanned carton has one.
-  claim if result is :start(move) and move.action is :divert {
-    jobs.underway.is_empty()
-      and is_stuck(jobs.line)
-      and if jam.best_diversion(jobs.line) is some(best) {
-        jam.is_along(jobs.line, best.route, move)
-      }
+  // Cartons are diverted only at a standstill. From there, every move keeps to the best route, and
+  // the run is given up only if there's none.
+  claim if result is :start(move) and move.action is :divert { is_at_standstill(jobs) }
+  claim if is_at_standstill(jobs) and jam.best_diversion(jobs.line) is some(best) {
+    match result {
+      :start(move) => jam.is_along(jobs.line, best.route, move)
+      :wait => not conditions.is_loop_carton_back
+      :end(_) => false
+    }
   }
 
-  claim if result == :end(:jammed) or result == :end(:short) {
-    jam.best_diversion(jobs.line) is none
+  // The line never stands idle while a robot could pick, or when it has nothing to wait for.
+  claim if jobs.underway.is_empty() and not is_stuck(jobs.line) {
+    result is :start(move) and move.action is :pick(_, _)
+  }
+
+  claim if is_at_standstill(jobs) and jam.best_diversion(jobs.line) is none {
+    conditions.are_more_coming or result is :end(_)
   }
 
   if next_pick(jobs) is some(pick) { return :start(pick) }
