@@ -5,6 +5,7 @@ import ./jobs { Jobs }
 import ./lane_choice { is_wanted, lane_in_order }
 import ./line { Line, Move, Source }
 import ./plan { Robot }
+import ./routes { Route, can_follow, has_move, has_needed_in_front, is_along }
 
 pub type Ending =
   | complete  // Both pallets are stacked.
@@ -20,7 +21,7 @@ pub data Conditions {
 }
 
 spec fn is_stuck(line: Line) -> Bool {
-  every lane in 0..line.lanes.size { not jam.has_needed_in_front(line, lane) }
+  every lane in 0..line.lanes.size { not has_needed_in_front(line, lane) }
 }
 
 spec fn is_at_standstill(jobs: Jobs) -> Bool { jobs.underway.is_empty() and is_stuck(jobs.line) }
@@ -35,7 +36,7 @@ pub fn decide(jobs: Jobs, conditions: Conditions) -> Decision {
   claim if result is :start(move) and move.action is :divert { is_at_standstill(jobs) }
   claim if is_at_standstill(jobs) and jam.best_diversion(jobs.line) is some(best) {
     match result {
-      :start(move) => jam.is_along(jobs.line, best.route, move)
+      :start(move) => is_along(jobs.line, best.route, move)
       :wait => not conditions.is_loop_carton_back
       :end(_) => false
     }
@@ -107,8 +108,8 @@ fn when_idle(line: Line, conditions: Conditions) -> Decision {
   if line.infeed.is_empty() { :wait } else { follow(line, diversion.route, conditions) }
 }
 
-fn follow(line: Line, route: jam.Route, conditions: Conditions) -> Decision {
-  proved require jam.can_follow(line, route) and jam.has_move(line, route)
+fn follow(line: Line, route: Route, conditions: Conditions) -> Decision {
+  proved require can_follow(line, route) and has_move(line, route)
 
   move = jam.next_move(line, route)
   if move.action == :feed(:recirculation) and not conditions.is_loop_carton_back { return :wait }

@@ -1,8 +1,7 @@
 // The proof that jam.stet's arithmetic is right. Nothing here runs.
-import ./jam {
-  Route, best_diversion, can_follow, cost, has_move, is_along, is_for_needed, has_needed_in_front,
-}
+import ./jam { best_diversion }
 import ./line { Line, Move, is_conveyed, lane_room, room_in }
+import ./routes { Route, can_follow, cost, has_move, has_needed_in_front, is_along, is_for_needed }
 
 spec fn diverted(move: Move) -> Int {
   if move.action is :divert { 1 } else { 0 }
