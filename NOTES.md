@@ -5,6 +5,8 @@
   stacked in the order that they're listed, which satisfies both readings.
 - **Should a stopped run be resumed?** The spec doesn't ask for it. Every run starts with empty
   lanes, loop and pallets, and ends by saying where each carton is.
+- **Can the real equipment recognize a repeated command?** Retrying is only safe if it makes each
+  numbered move at most once. If it can't, run with `--attempts 1`.
 
 ## Rules that must always hold
 1. Each pallet gets exactly the products that I listed, in my order.
@@ -14,3 +16,31 @@
 5. Cartons go around again only when neither robot can proceed, and then as few as will free a
    needed carton. If no diversion can, I'm told.
 6. Once I say stop, no new move starts, and the moves underway are seen through.
+
+## Other rules
+- A needed carton is one whose product either robot stacks next. It's freed when it's at the front
+  of a lane. Either robot can reach every lane.
+- If both robots could take a carton, robot a gets it. A robot takes from the lowest lane it can.
+- Among equally cheap diversions, a carton in a lane wins, then one on the loop, then one on the
+  infeed, and then the lowest lane.
+- While a robot works, a carton is let into a lane only if a pallet still wants its product and
+  nothing in that lane is due later. So the infeed may wait though a lane has room.
+- The last free place in the lanes and the loop is kept, since nothing could circulate without it.
+  It's only given to a needed carton that goes straight to a lane's front.
+- If no needed carton has been scanned and the batch hasn't ended, the cartons on the infeed are let
+  in, with diversions if necessary, so that the scanner can see more. Then the coordinator waits
+  without a time limit. If there's no room to free a further carton, the run ends as jammed.
+- Spare cartons stay where they are when both pallets are complete.
+- A move counts as underway once its command is sent, so it's still retried after a stop. A second
+  signal changes nothing.
+- When a move's last attempt times out, no new move starts, and the run ends once the other moves
+  are confirmed or have timed out too. If it's confirmed before then, the run carries on.
+- The report lists an unconfirmed carton where it was last known to be, and marks it.
+- If the input ends, the run ends at once, and a last line with no line ending is dropped. If output
+  fails, or is blocked for one timeout, the run winds down as at a stop, but sends nothing more.
+- A line that can't be read is logged and skipped. A `done` for a move that isn't underway is
+  ignored, and so is a carton report that skips a number.
+- A scanner that changes a carton's product or the batch's size, or reports a carton outside the
+  batch, winds the run down as at a stop.
+- A plan needs a lane, and each capacity is 1 to 1,000,000,000. A pallet may have no layers, but a
+  layer needs a carton. Unknown fields are refused.
