@@ -25,8 +25,12 @@ pub type Coordinator {
   // When each carton on the loop will have gone around it, in the loop's order.
   back_at: List<MonotonicTime> = [],
 }
+  claim every method { @jobs.line.plan == old @jobs.line.plan }
 
 pub fn Coordinator.new(plan: Plan, patience: Patience) -> Coordinator {
+  claim result.jobs.line.plan == plan and result.jobs.line.scanned.is_empty()
+  claim result.jobs.underway.is_empty() and result.halt is none
+
   Coordinator {
     jobs: Jobs(Line(plan)),
     retries: Retries(patience),

@@ -14,6 +14,8 @@ pub type Jobs {
   pub readonly underway: List<Job>,
   pub readonly started: Int,
 }
+  claim every method { @line.plan == old @line.plan }
+
   // Each move underway stays possible, in whatever order the others finish.
   claim every job in @underway { @line.allows(job.move) and job.number <= @started }
 
@@ -35,7 +37,11 @@ pub fn device(move: Move) -> Device {
   }
 }
 
-pub fn Jobs.new(take line: Line) -> Jobs { Jobs { line, underway: [], started: 0 } }
+pub fn Jobs.new(take line: Line) -> Jobs {
+  claim result.line == line and result.underway.is_empty()
+
+  Jobs { line, underway: [], started: 0 }
+}
 
 pub fn Jobs.is_busy(self, worker: Device) -> Bool {
   @underway.any(job => device(job.move) == worker)

@@ -1,5 +1,5 @@
 // Where every carton is, as far as the equipment has confirmed, and which moves are possible.
-import ./plan { Capacity, Plan, Product, Robot }
+import ./plan { Capacity, Plan, Product, Robot, listed_products }
 
 // The scanner numbers cartons from 1, in the order that they come down the infeed.
 pub data Carton { number: Int, product: Product }
@@ -20,6 +20,7 @@ pub type Action =
 pub data Move { action: Action, carton: Carton, lane: Size }
 
 pub type Line {
+  pub readonly plan: ProofOnly<Plan>,
   pub readonly scanned: List<Carton>,
   pub readonly infeed: List<Carton>,
   pub readonly lanes: List<Queue>,
@@ -27,6 +28,14 @@ pub type Line {
   pub readonly pallet_a: Pallet,
   pub readonly pallet_b: Pallet,
 }
+  // The capacities and orders below are the operator's, from start to end.
+  claim every method { @plan == old @plan }
+  claim @lanes.size == @plan.lanes.size
+  claim every index, lane in @lanes { lane.capacity == @plan.lanes[index] }
+  claim @recirculation.capacity == @plan.recirculation.capacity
+  claim @pallet_a.order == listed_products(@plan, :a)
+  claim @pallet_b.order == listed_products(@plan, :b)
+
   // Nothing is overfilled.
   claim every lane in @lanes { lane.cartons.size <= lane.capacity }
   claim @recirculation.cartons.size <= @recirculation.capacity
@@ -57,7 +66,10 @@ pub fn Queue.room(self) -> Int { @capacity - @cartons.size }
 pub fn Pallet.needed(self) -> Product? { @order.get(@cartons.size) }
 
 pub fn Line.new(plan: Plan) -> Line {
+  claim result.plan == plan and result.scanned.is_empty()
+
   Line {
+    plan: proof_only(plan),
     scanned: [],
     infeed: [],
     lanes: plan.lanes.map(capacity => Queue { capacity }),

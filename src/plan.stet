@@ -34,11 +34,31 @@ pub fn Plan.layers(self, robot: Robot) -> [Layer] {
   }
 }
 
+// What the operator listed for a robot. Claims use these, and not the methods that they check.
+pub spec fn listed_layers(plan: Plan, robot: Robot) -> [Layer] {
+  if robot == :a { plan.pallets.a } else { plan.pallets.b }
+}
+
+pub spec fn listed_products(plan: Plan, robot: Robot) -> [Product] {
+  listed_layers(plan, robot).flat_map(layer => layer)
+}
+
 // The products on a robot's pallet, in the order that they're stacked.
-pub fn Plan.order(self, robot: Robot) -> List<Product> { @layers(robot).flat_map(layer => layer) }
+pub fn Plan.order(self, robot: Robot) -> List<Product> {
+  claim result == listed_products(self, robot)
+
+  @layers(robot).flat_map(layer => layer)
+}
 
 // Where a robot puts the carton at this position in its order.
 pub fn Plan.slot(self, robot: Robot, position: Size) -> Slot {
+  spec layers = listed_layers(self, robot)
+
+  // The slot is one that the plan has, it comes after `position` others, and it's for this product.
+  claim 1 <= result.layer <= layers.size and 1 <= result.number <= layers[result.layer - 1].size
+  claim layers[..result.layer - 1].sum(layer => layer.size) + result.number - 1 == position
+  claim layers[result.layer - 1][result.number - 1] == listed_products(self, robot)[position]
+
   var left = position
   for index, layer in @layers(robot) {
     if left < layer.size { return Slot { layer: index + 1, number: left + 1 } }
