@@ -1,6 +1,6 @@
 // The moves that the equipment has been asked for and hasn't confirmed. A carton counts as still
 // being where it was until its move is confirmed, and that confirmation moves it exactly once.
-import ./line { Line, Move }
+import ./line { Line, Move, is_made, is_scanned }
 import ./plan { Product, Robot }
 
 // Each device makes one move at a time, and all three can work at once.
@@ -55,13 +55,14 @@ pub fn Jobs.can_start(self, move: Move) -> Bool {
 
 pub fn Jobs.scan(edit self, product: Product) {
   claim @underway == old @underway and @started == old @started
+  claim is_scanned(old @line, product, @line)
 
   @line.scan(product)
 }
 
 pub fn Jobs.start(edit self, move: Move) -> Job {
   proved require @can_start(move)
-  claim result.move == move and result.number > old @started
+  claim result.move == move and result.number > old @started and result.number == @started
   claim @underway == old @underway + [result] and @line == old @line
 
   @started += 1
@@ -70,10 +71,22 @@ pub fn Jobs.start(edit self, move: Move) -> Job {
   job
 }
 
+// What a confirmation does: that job's move is made, once, and the other jobs stay underway.
+pub spec fn is_finished(before: Jobs, job: Job, after: Jobs) -> Bool {
+  is_made(before.line, job.move, after.line)
+    and after.started == before.started
+    and every other: Job {
+      after.underway.has(other) == (before.underway.has(other) and other != job)
+    }
+}
+
 // Returns the job that this finishes, or none if it's not underway.
 pub fn Jobs.confirm(edit self, number: Int) -> Job? {
   claim (result is not none) == (old @underway).any(job => job.number == number)
   claim if result is none { self == old self }
+  claim if result is some(job) {
+    job.number == number and (old @underway).has(job) and is_finished(old self, job, self)
+  }
 
   // The same confirmation can never count again, since later jobs get higher numbers.
   claim every job in @underway { job.number != number }

@@ -29,3 +29,16 @@ test "a repeated confirmation isn't taken for the robot's next pick" {
   expect jobs.confirm(first.number) is none
   expect jobs.underway == [second] and jobs.line.pallet(:a).cartons.size == 1
 }
+
+test "confirmations come in any order, and each makes only its own move" {
+  var jobs = contested()
+  picks = [
+    jobs.start(move_of(jobs.line, :pick(:a, 0), 0)),
+    jobs.start(move_of(jobs.line, :pick(:b, 0), 1)),
+  ]
+
+  first = each(0, 1)
+  expect jobs.confirm(picks[first].number) == picks[first] and jobs.underway == [picks[1 - first]]
+  expect jobs.line.pallet(Robot.all[first]).cartons == [picks[first].move.carton]
+  expect jobs.line.pallet(Robot.all[1 - first]).cartons.is_empty()
+}

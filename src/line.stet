@@ -104,8 +104,21 @@ pub fn Line.room_in_lanes(self) -> Int {
 
 pub fn Line.is_complete(self) -> Bool { @pallet_a.needed() is none and @pallet_b.needed() is none }
 
-// Adds the next carton to the back of the infeed.
+// What a scan is: the next carton joins the back of the infeed, and nothing else changes.
+pub spec fn is_scanned(before: Line, product: Product, after: Line) -> Bool {
+  carton = after.scanned.last() else return false
+  carton.product == product
+    and after.scanned == before.scanned + [carton]
+    and after.infeed == before.infeed + [carton]
+    and after.lanes == before.lanes
+    and after.recirculation == before.recirculation
+    and after.pallet_a == before.pallet_a
+    and after.pallet_b == before.pallet_b
+}
+
 pub fn Line.scan(edit self, product: Product) {
+  claim is_scanned(old self, product, self)
+
   carton = Carton { number: @scanned.size + 1, product }
   @scanned.push(carton)
   @infeed.push(carton)
@@ -169,13 +182,41 @@ spec fn is_passed(
     and to_after.cartons == to.cartons + [carton]
 }
 
+// What a pick is: the carton at a lane's front goes on top of that robot's pallet, at the position
+// that it was sent to, and nothing else changes.
+spec fn is_picked(before: Line, move: Move, after: Line) -> Bool {
+  :pick(robot, position) = move.action else return false
+  if move.lane >= before.lanes.size or after.lanes.size != before.lanes.size { return false }
+  lane = before.lanes[move.lane]
+  lane_after = after.lanes[move.lane]
+  is_stacked = match robot {
+    :a => is_stacked_on(before.pallet_a, move.carton, position, after.pallet_a)
+      and after.pallet_b == before.pallet_b
+    :b => is_stacked_on(before.pallet_b, move.carton, position, after.pallet_b)
+      and after.pallet_a == before.pallet_a
+  }
+
+  is_stacked
+    and lane.cartons.first() == move.carton
+    and lane_after.cartons == lane.cartons[1..]
+    and after.lanes == before.lanes.with_item_at(move.lane, lane_after)
+    and after.infeed == before.infeed
+    and after.recirculation == before.recirculation
+}
+
+spec fn is_stacked_on(pallet: Pallet, carton: Carton, position: Size, after: Pallet) -> Bool {
+  position == pallet.cartons.size and after.cartons == pallet.cartons + [carton]
+}
+
+pub spec fn is_made(before: Line, move: Move, after: Line) -> Bool {
+  after.scanned == before.scanned
+    and (is_conveyed(before, move, after) or is_picked(before, move, after))
+}
+
 // Records that the equipment has made a move.
 pub fn Line.apply(edit self, move: Move) {
   proved require @allows(move)
-  claim if move.action is not :pick(_, _) { is_conveyed(old self, move, self) }
-  claim if move.action is :pick(robot, _) {
-    @pallet(robot).cartons == old @pallet(robot).cartons + [move.carton]
-  }
+  claim is_made(old self, move, self)
 
   edit lane = @lanes[move.lane].cartons
   match move.action {
