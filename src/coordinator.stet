@@ -1,6 +1,7 @@
 // One run, from the first carton to its outcome. It's given messages and the time, and uses no
 // ports. Handle all the messages that have come, and then call `repeat_overdue` and `start_moves`.
-import ./dispatch { Conditions, Decision, Ending }
+import ./dispatch { Conditions, Decision }
+import ./endings { Ending }
 import ./jobs { Job, Jobs }
 import ./line { Line }
 import ./messages { Message }

@@ -1,16 +1,12 @@
 // Decides what to do next: pick if a robot can, stock the lanes while one works, and clear a jam
 // only when neither can proceed.
+import ./endings { Ending, has_needed_left, is_stacked, is_true_of }
 import ./jam
 import ./jobs { Jobs }
 import ./lane_choice { is_wanted, lane_in_order }
 import ./line { Line, Move, Source }
 import ./plan { Robot }
 import ./routes { Route, can_follow, has_move, has_needed_in_front, is_along }
-
-pub type Ending =
-  | complete  // Both pallets are stacked.
-  | jammed    // No diversion can free a needed carton.
-  | short     // The batch has ended, and has no carton that either robot needs.
 
 pub type Decision = start(Move) | wait | end(Ending)
 
@@ -28,8 +24,11 @@ spec fn is_at_standstill(jobs: Jobs) -> Bool { jobs.underway.is_empty() and is_s
 
 pub fn decide(jobs: Jobs, conditions: Conditions) -> Decision {
   claim if result is :start(move) { jobs.can_start(move) }
-  claim if result is :end(_) { jobs.underway.is_empty() }
-  claim if result == :end(:complete) { jobs.line.is_complete() }
+  claim if result is :end(ending) {
+    jobs.underway.is_empty() and is_true_of(ending, jobs.line, conditions.are_more_coming)
+  }
+
+  claim if jobs.underway.is_empty() and is_stacked(jobs.line) { result == :end(:complete) }
 
   // Cartons are diverted only at a standstill. From there, every move keeps to the best route, and
   // the run is given up only if there's none.
@@ -100,6 +99,7 @@ fn when_idle(line: Line, conditions: Conditions) -> Decision {
     return follow(line, diversion.route, conditions)
   }
 
+  proof endings.scanned_cartons_come_first(line)
   if has_needed_carton(line) { return :end(:jammed) }
   if not conditions.are_more_coming { return :end(:short) }
 
@@ -117,6 +117,8 @@ fn follow(line: Line, route: Route, conditions: Conditions) -> Decision {
 }
 
 fn has_needed_carton(line: Line) -> Bool {
+  claim result == has_needed_left(line)
+
   line.infeed.any(carton => jam.is_needed(line, carton))
     or line.recirculation.cartons.any(carton => jam.is_needed(line, carton))
     or line.lanes.any(lane => lane.cartons.any(carton => jam.is_needed(line, carton)))

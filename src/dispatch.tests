@@ -64,3 +64,15 @@ test "spare cartons don't keep a run from being complete" {
   expect decide(Jobs(line_of(plan_of([2], 1, "", ""), ["x"], infeed: "y")), usual)
     == :end(:complete)
 }
+
+test "a batch is short only if no needed carton is left anywhere" {
+  plan = plan_of([2], 1, each("a", "c"), each("a", "b"))
+  line = match each(0, 1, 2) {
+    0 => line_of(plan, ["xa"], recirculating: "x")
+    1 => line_of(plan, ["xx"], recirculating: "a")
+    else => line_of(plan, ["xx"], recirculating: "x", infeed: "xa")
+  }
+
+  is_needed = plan.order(:a) == ["a"] or plan.order(:b) == ["a"]
+  expect decide(Jobs(line), batch_ended) == :end(if is_needed { :jammed } else { :short })
+}

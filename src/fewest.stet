@@ -1,4 +1,5 @@
 // The proof that jam.stet's arithmetic is right. Nothing here runs.
+import ./endings { Ending, is_true_of }
 import ./jam { best_diversion }
 import ./line { Line, Move, is_conveyed, lane_room, room_in }
 import ./routes { Route, can_follow, cost, has_move, has_needed_in_front, is_along, is_for_needed }
@@ -26,6 +27,58 @@ pub proof fn no_moves_do_better(lines: [Line], moves: [Move], lane: Size) {
   claim best_diversion(lines[0]) is some(best) and best.count <= moves.sum(move => diverted(move))
 
   some_route_does_as_well(lines, moves, lane)
+}
+
+// `later` is the same line, after the scanner has reported any number of further cartons.
+spec fn has_only_scanned_more(line: Line, later: Line) -> Bool {
+  line.infeed.is_prefix_of(later.infeed)
+    and later.lanes == line.lanes
+    and later.recirculation == line.recirculation
+    and later.pallet_a == line.pallet_a
+    and later.pallet_b == line.pallet_b
+}
+
+// A run is never given up too soon. If a line is jammed or short, no conveyor moves would bring a
+// needed carton to a lane's front, whatever is in the rest of the batch.
+pub proof fn no_moves_avoid_an_ending(
+  ending: Ending,
+  line: Line,
+  are_more_coming: Bool,
+  lines: [Line],
+  moves: [Move],
+  lane: Size,
+) {
+  require ending is :jammed | :short and is_true_of(ending, line, are_more_coming)
+  require is_sequence(lines, moves)
+  require if are_more_coming { has_only_scanned_more(line, lines[0]) } else { lines[0] == line }
+  claim not has_needed_in_front(lines[moves.size], lane)
+
+  prove every route: Route {
+    not (is_for_needed(lines[0], route) and can_follow(lines[0], route))
+  } by {
+    no_route_avoids_an_ending(ending, line, are_more_coming, lines[0], route)
+  }
+
+  if has_needed_in_front(lines[moves.size], lane) { some_route_does_as_well(lines, moves, lane) }
+}
+
+proof fn no_route_avoids_an_ending(
+  ending: Ending,
+  line: Line,
+  are_more_coming: Bool,
+  later: Line,
+  route: Route,
+) {
+  require ending is :jammed | :short and is_true_of(ending, line, are_more_coming)
+  require if are_more_coming { has_only_scanned_more(line, later) } else { later == line }
+  claim not (is_for_needed(later, route) and can_follow(later, route))
+
+  prove can_follow(later, route) == can_follow(line, route)
+
+  if route.source != :infeed or route.ahead < line.infeed.size {
+    prove is_for_needed(later, route) == is_for_needed(line, route)
+    endings.a_route_is_for_a_carton_left(line, route)
+  }
 }
 
 proof fn some_route_does_as_well(lines: [Line], moves: [Move], lane: Size) {

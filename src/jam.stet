@@ -135,10 +135,25 @@ pub fn best_diversion(line: Line) -> Diversion? {
 // The best diversion for a needed carton that hasn't been scanned, if it's the next one to be.
 pub fn best_diversion_for_unscanned(line: Line) -> Diversion? {
   claim if result is some(chosen) {
-    chosen.route.source == :infeed and can_follow(line, chosen.route)
+    chosen.route.source == :infeed
+      and chosen.route.ahead == line.infeed.size
+      and can_follow(line, chosen.route)
   }
 
-  cheapest(line, routes_by_each_lane(line, :infeed, line.infeed.size))
+  claim every route: Route {
+    if route.source == :infeed and route.ahead >= line.infeed.size and can_follow(line, route) {
+      result is some(chosen) and cost(line, chosen.route) <= cost(line, route)
+    }
+  }
+
+  routes = routes_by_each_lane(line, :infeed, line.infeed.size)
+  prove every route: Route {
+    if route.lane < line.lanes.size {
+      routes[route.lane] == Route { source: :infeed, ahead: line.infeed.size, lane: route.lane }
+    }
+  }
+
+  cheapest(line, routes)
 }
 
 pub fn next_move(line: Line, route: Route) -> Move {
