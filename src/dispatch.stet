@@ -1,12 +1,14 @@
 // Decides what to do next: pick if a robot can, stock the lanes while one works, and clear a jam
 // only when neither can proceed.
-import ./endings { Ending, has_needed_left, is_stacked, is_true_of }
+import ./endings {
+  Ending, can_free_scanned, can_free_unscanned, has_needed_left, is_stacked, is_true_of,
+}
 import ./jam
 import ./jobs { Jobs }
 import ./lane_choice { is_wanted, lane_in_order }
-import ./line { Line, Move, Source }
+import ./line { Line, Move, Source, lane_room, room_in }
 import ./plan { Robot }
-import ./routes { Route, can_follow, has_move, has_needed_in_front, is_along }
+import ./routes { Route, can_follow, has_move, has_needed_in_front, is_along, is_next_on_a_pallet }
 
 pub type Decision = start(Move) | wait | end(Ending)
 
@@ -21,6 +23,29 @@ spec fn is_stuck(line: Line) -> Bool {
 }
 
 spec fn is_at_standstill(jobs: Jobs) -> Bool { jobs.underway.is_empty() and is_stuck(jobs.line) }
+
+// Every carton that has been scanned has been let in, none of them is needed, and there's room to
+// free another.
+pub spec fn is_waiting_for_scanner(line: Line, are_more_coming: Bool) -> Bool {
+  are_more_coming
+    and line.infeed.is_empty()
+    and not is_stacked(line)
+    and not has_needed_left(line)
+    and can_free_unscanned(line)
+}
+
+// Two things that no choice of route may lead to: locking the line by giving its last free place to
+// a carton that can't leave at once, and a diversion that serves no carton.
+pub spec fn is_harmless(line: Line, move: Move) -> Bool {
+  if move.lane >= line.lanes.size { return false }
+  match move.action {
+    :feed(:infeed) => lane_room(line) + room_in(line.recirculation) > 1
+      or (is_next_on_a_pallet(line, move.carton) and line.lanes[move.lane].cartons.is_empty())
+    :divert => not is_stacked(line)
+      and (can_free_scanned(line) or (line.infeed.size > 0 and lane_room(line) == 0))
+    :feed(:recirculation) | :pick(_, _) => true
+  }
+}
 
 pub fn decide(jobs: Jobs, conditions: Conditions) -> Decision {
   claim if result is :start(move) { jobs.can_start(move) }
@@ -46,8 +71,27 @@ pub fn decide(jobs: Jobs, conditions: Conditions) -> Decision {
     result is :start(move) and move.action is :pick(_, _)
   }
 
+  claim if result == :wait and jobs.underway.is_empty() {
+    is_waiting_for_scanner(jobs.line, conditions.are_more_coming)
+      or (jobs.line.recirculation.cartons.size > 0 and not conditions.is_loop_carton_back)
+  }
+
   claim if is_at_standstill(jobs) and jam.best_diversion(jobs.line) is none {
     conditions.are_more_coming or result is :end(_)
+  }
+
+  // A pick that can start comes before any other move: robot a's first, from the lowest lane.
+  claim every pick: Move {
+    if pick.action is :pick(robot, _) and jobs.can_start(pick) {
+      result is :start(move)
+        and move.action is :pick(chosen, _)
+        and if chosen == robot { move.lane <= pick.lane } else { chosen == :a }
+    }
+  }
+
+  claim if result is :start(move) { is_harmless(jobs.line, move) }
+  claim if result is :start(move) and move.action == :feed(:recirculation) {
+    conditions.is_loop_carton_back
   }
 
   if next_pick(jobs) is some(pick) { return :start(pick) }
@@ -65,7 +109,16 @@ pub fn decide(jobs: Jobs, conditions: Conditions) -> Decision {
 fn next_pick(jobs: Jobs) -> Move? { pick_for(jobs, :a) else pick_for(jobs, :b) }
 
 fn pick_for(jobs: Jobs, robot: Robot) -> Move? {
-  claim if result is some(move) { move.action is :pick(_, _) and jobs.can_start(move) }
+  claim if result is some(move) {
+    move.action is :pick(chosen, _) and chosen == robot and jobs.can_start(move)
+  }
+
+  claim every pick: Move {
+    if pick.action is :pick(other, _) and other == robot and jobs.can_start(pick) {
+      result is some(move) and move.lane <= pick.lane
+    }
+  }
+
   claim if result is none and jobs.underway.is_empty() {
     every queue in jobs.line.lanes {
       if queue.cartons.first() is some(front) { jobs.line.pallet(robot).needed() != front.product }

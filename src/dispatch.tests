@@ -25,6 +25,11 @@ test "robot a gets a carton that both need" {
   expect start_all(edit jobs) == [(:pick(:a, 0), 0)]
 }
 
+test "a robot takes from the lowest lane that the other hasn't been sent to" {
+  var jobs = Jobs(line_of(plan_of([1, 1, 1, 1], 2, "x", "x"), ["y", "x", "x", "x"]))
+  expect start_all(edit jobs) == [(:pick(:a, 0), 1), (:pick(:b, 0), 2)]
+}
+
 test "nothing is diverted until neither robot can proceed" {
   var jobs = Jobs(line_of(plan_of([2, 2], 2, "a", "b"), ["a", "xb"]))
   expect start_all(edit jobs) == [(:pick(:a, 0), 0)]
