@@ -1,12 +1,14 @@
 // One run, from the first carton to its outcome. It's given messages and the time, and uses no
 // ports. Handle all the messages that have come, and then call `repeat_overdue` and `start_moves`.
-import ./dispatch { Conditions, Decision }
+import ./dispatch { Conditions, Decision, is_at_standstill, is_harmless }
 import ./endings { Ending }
+import ./jam
 import ./jobs { Job, Jobs }
 import ./line { Line }
 import ./messages { Message }
 import ./plan { Plan, Product }
-import ./retries { Patience, Retries }
+import ./retries { Patience, Retries, is_due_again, is_expired }
+import ./routes { is_along }
 
 // A reason to start no more moves.
 pub type Halt =
@@ -26,11 +28,27 @@ pub type Coordinator {
   // When each carton on the loop will have gone around it, in the loop's order.
   back_at: List<MonotonicTime> = [],
 }
-  claim every method { @jobs.line.plan == old @jobs.line.plan }
+  claim every method {
+    @jobs.line.plan == old @jobs.line.plan and @retries.patience == old @retries.patience
+  }
+
+  // A halt is for good, and no move starts after it.
+  claim every method {
+    if old @halt is not none { @halt is not none and @jobs.started == old @jobs.started }
+  }
+
+  // Each job underway has a timer, and each carton on the loop a time, and nothing else has.
+  claim every number: Int {
+    @retries.by_job.has(number) == @jobs.underway.any(job => job.number == number)
+  }
+  claim @back_at.size == @jobs.line.recirculation.cartons.size
+
+  claim if @batch_size is some(total) { @jobs.line.scanned.size <= total }
 
 pub fn Coordinator.new(plan: Plan, patience: Patience) -> Coordinator {
   claim result.jobs.line.plan == plan and result.jobs.line.scanned.is_empty()
   claim result.jobs.underway.is_empty() and result.halt is none
+  claim result.retries.patience == patience
 
   Coordinator {
     jobs: Jobs(Line(plan)),
@@ -97,7 +115,9 @@ pub fn Coordinator.has_whole_batch(self) -> Bool { @batch_size == @jobs.line.sca
 // Returns the jobs whose commands have to be sent again.
 pub fn Coordinator.repeat_overdue(edit self, now: MonotonicTime) -> List<Job> {
   // A timeout only ever repeats a job as it was, under the same number.
+  claim result == @jobs.underway.filter(job => is_due_again(old @retries, job.number, now))
   claim every job in result { @jobs.underway.has(job) }
+  claim every number: Int { is_expired(old @retries, number, now, @retries) }
   claim @jobs == old @jobs and @halt == old @halt
 
   overdue = @retries.expire(now)
@@ -106,12 +126,49 @@ pub fn Coordinator.repeat_overdue(edit self, now: MonotonicTime) -> List<Job> {
 
 // Starts every move that can start now, and returns the jobs to send.
 pub fn Coordinator.start_moves(edit self, now: MonotonicTime) -> List<Job> {
-  claim if old @halt is not none { result.is_empty() and @jobs == old @jobs }
+  // The jobs to send are exactly those that are added to the record, each once and with a timer.
+  claim @jobs.underway == old @jobs.underway + result and @jobs.line == old @jobs.line
+  claim every job in result {
+    job.number > old @jobs.started
+      and @retries.by_job.get(job.number) == :running(now + @retries.patience.timeout, 1)
+  }
+
+  claim every job in old @jobs.underway {
+    @retries.by_job.get(job.number) == (old @retries).by_job.get(job.number)
+  }
+
+  claim if old @halt is not none or old @retries.has_given_up() {
+    result.is_empty() and @jobs == old @jobs
+  }
+
   claim @halt == old @halt
+
+  // What's proved of one decision holds of all these moves.
+  claim every job in result { is_harmless(@jobs.line, job.move) }
+  claim every job in result {
+    if job.move.action is :divert { is_at_standstill(old @jobs) }
+  }
+
+  claim if is_at_standstill(old @jobs) and jam.best_diversion(old @jobs.line) is some(best) {
+    every job in result { is_along(old @jobs.line, best.route, job.move) }
+  }
+
+  claim every job in result {
+    if job.move.action == :feed(:recirculation) { @back_at.first() is some(time) and time <= now }
+  }
+
+  // Nothing that could start is held back.
+  claim @is_winding_down() or @decide(now) is not :start(_)
 
   var started = List<Job>()
   if @is_winding_down() { return started }
   while @decide(now) is :start(move) {
+    // At a standstill the first move takes the conveyor, so it's the only one.
+    invariant if is_at_standstill(old @jobs) { started.is_empty() or @jobs.is_busy(:conveyor) }
+    invariant if is_at_standstill(old @jobs) and jam.best_diversion(old @jobs.line) is some(best) {
+      every job in started { is_along(old @jobs.line, best.route, job.move) }
+    }
+
     job = @jobs.start(move)
     @retries.start(job.number, now)
     started.push(job)

@@ -22,7 +22,9 @@ spec fn is_stuck(line: Line) -> Bool {
   every lane in 0..line.lanes.size { not has_needed_in_front(line, lane) }
 }
 
-spec fn is_at_standstill(jobs: Jobs) -> Bool { jobs.underway.is_empty() and is_stuck(jobs.line) }
+pub spec fn is_at_standstill(jobs: Jobs) -> Bool {
+  jobs.underway.is_empty() and is_stuck(jobs.line)
+}
 
 // Every carton that has been scanned has been let in, none of them is needed, and there's room to
 // free another.
@@ -65,6 +67,8 @@ pub fn decide(jobs: Jobs, conditions: Conditions) -> Decision {
       :end(_) => false
     }
   }
+
+  claim if is_stuck(jobs.line) and jobs.is_busy(:conveyor) { result == :wait }
 
   // The line never stands idle while a robot could pick, or when it has nothing to wait for.
   claim if jobs.underway.is_empty() and not is_stuck(jobs.line) {
