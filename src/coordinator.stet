@@ -3,8 +3,8 @@
 import ./dispatch { Conditions, Decision, is_at_standstill, is_harmless }
 import ./endings { Ending }
 import ./jam
-import ./jobs { Job, Jobs }
-import ./line { Line }
+import ./jobs { Job, Jobs, is_finished }
+import ./line { Line, is_scanned }
 import ./messages { Message }
 import ./plan { Plan, Product }
 import ./retries { Patience, Retries, is_due_again, is_expired }
@@ -57,10 +57,50 @@ pub fn Coordinator.new(plan: Plan, patience: Patience) -> Coordinator {
   }
 }
 
+// Whether the scanner reports a carton outside the batch, or goes back on what it has said.
+spec fn is_contradiction(run: Coordinator, message: Message) -> Bool {
+  scanned = run.jobs.line.scanned
+  match message {
+    :carton(number, product) => number < 1
+      or number > (run.batch_size else number)
+      or scanned.any(carton => carton.number == number and carton.product != product)
+    :end(total) =>
+      scanned.any(carton => carton.number > total) or total != (run.batch_size else total)
+    :done(_) | :stop => false
+  }
+}
+
 pub fn Coordinator.receive(edit self, message: Message, now: MonotonicTime) {
   // Nothing that the equipment says starts a move or lifts a halt.
   claim @jobs.started == old @jobs.started
   claim if message is :stop or old @halt is not none { @halt is not none }
+
+  // Only a stop or a contradiction halts a run, and a contradiction changes nothing else.
+  spec is_refused = is_contradiction(old self, message)
+  claim if is_refused {
+    @halt == :contradicted
+  } else if message is :stop and old @halt is none {
+    @halt == :stopped
+  } else {
+    @halt == old @halt
+  }
+
+  claim @batch_size
+    == if message is :end(total) and not is_refused { total } else { old @batch_size }
+
+  // The record changes for the next carton and for a job underway, and for nothing else.
+  claim match message {
+    :carton(number, product) if not is_refused and number == (old @jobs).line.scanned.size + 1 =>
+      is_scanned(old @jobs.line, product, @jobs.line) and @jobs.underway == old @jobs.underway
+    :done(number) if (old @jobs).underway.first_where(job => job.number == number) is some(job) =>
+      is_finished(old @jobs, job, @jobs)
+    else => @jobs == old @jobs
+  }
+
+  // No message buys a job that's still underway more time or more attempts.
+  claim every job in @jobs.underway {
+    @retries.by_job.get(job.number) == (old @retries).by_job.get(job.number)
+  }
 
   match message {
     :carton(number, product) => @record_carton(number, product)
@@ -72,7 +112,8 @@ pub fn Coordinator.receive(edit self, message: Message, now: MonotonicTime) {
 
 // The first reason stands, except that the operator always has to hear of a contradiction.
 pub fn Coordinator.halt_for(edit self, reason: Halt) {
-  claim @halt is not none
+  claim @halt is not none and @jobs == old @jobs
+  claim @halt == if reason == :contradicted { reason } else { old @halt else reason }
 
   if @halt is none or reason == :contradicted { @halt = reason }
 }
