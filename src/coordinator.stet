@@ -1,7 +1,7 @@
 // One run, from the first carton to its outcome. It's given messages and the time, and uses no
 // ports. Handle all the messages that have come, and then call `repeat_overdue` and `start_moves`.
-import ./dispatch { Conditions, Decision, is_at_standstill, is_harmless }
-import ./endings { Ending }
+import ./dispatch { Conditions, Decision, is_at_standstill, is_harmless, is_waiting_for_scanner }
+import ./endings { Ending, is_stacked, is_true_of }
 import ./jam
 import ./jobs { Job, Jobs, is_finished }
 import ./line { Line, is_scanned }
@@ -232,20 +232,71 @@ fn Coordinator.decide(self, now: MonotonicTime) -> Decision {
 
 // When there may next be something to do, if no message comes first.
 pub fn Coordinator.next_wakeup(self, now: MonotonicTime) -> MonotonicTime? {
+  // No timeout is slept through, and nor is a carton's return.
+  claim every job in @jobs.underway {
+    if @retries.by_job.get(job.number) is some(:running(deadline, _)) {
+      result is some(time) and time <= deadline
+    }
+  }
+
+  claim if @back_at.first() is some(back) and now < back { result is some(time) and time <= back }
+
   deadline = @retries.next_deadline()
   back_at = @back_at.first() else return deadline
   if back_at <= now { deadline } else { min(back_at, deadline else back_at) }
 }
 
+// What each outcome tells the operator. Only `unconfirmed` leaves a move underway.
+pub spec fn is_outcome_of(outcome: Outcome, run: Coordinator) -> Bool {
+  line = run.jobs.line
+  is_at_rest = run.jobs.underway.is_empty()
+  match outcome {
+    :ended(ending) => is_at_rest
+      and is_true_of(ending, line, are_more_coming: run.batch_size != line.scanned.size)
+      and if ending == :complete { run.halt != :contradicted } else { run.halt is none }
+    :halted(reason) =>
+      is_at_rest and run.halt == reason and (reason == :contradicted or not is_stacked(line))
+    :unconfirmed => not is_at_rest
+  }
+}
+
+// Every move has been confirmed, or else its last attempt has timed out.
+pub spec fn has_seen_moves_through(run: Coordinator) -> Bool {
+  every job in run.jobs.underway { run.retries.by_job.get(job.number) == :given_up }
+}
+
 // Returns none until the run is over.
 pub fn Coordinator.outcome(self, now: MonotonicTime) -> Outcome? {
+  claim if result is some(outcome) {
+    is_outcome_of(outcome, self) and has_seen_moves_through(self)
+  }
+
+  // A run that has been halted or is complete doesn't linger.
+  claim if has_seen_moves_through(self) and (@halt is not none or is_stacked(@jobs.line)) {
+    result is not none
+  }
+
   if @retries.next_deadline() is not none { return none }
   if @is_winding_down() { return @outcome_so_far() }
   if @decide(now) is :end(ending) { :ended(ending) } else { none }
 }
 
+// A run never hangs. Once all that can start has started, it's over or has a time to wake up at,
+// unless it's only waiting for the scanner.
+pub proof fn never_hangs(run: Coordinator, now: MonotonicTime) {
+  require run.is_winding_down() or run.decide(now) is not :start(_)
+  claim run.outcome(now) is not none
+    or run.next_wakeup(now) is not none
+    or (run.halt is none
+      and run.jobs.underway.is_empty()
+      and is_waiting_for_scanner(run.jobs.line, not run.has_whole_batch()))
+}
+
 // Ends the run at once, for when no more confirmations can come.
 pub fn Coordinator.abandon(edit self) -> Outcome {
+  claim is_outcome_of(result, self) and @jobs == old @jobs
+  claim @halt == (old @halt else :disconnected)
+
   @halt_for(:disconnected)
   @outcome_so_far()
 }
