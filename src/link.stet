@@ -5,7 +5,8 @@ import sockets
 import streams
 import system
 import tasks
-import ./coordinator { Coordinator, Outcome }
+import ./coordinator { Coordinator, Outcome, has_seen_moves_through, is_outcome_of }
+import ./jobs { Jobs }
 import ./messages
 import ./plan { Plan }
 import ./retries { Patience }
@@ -18,8 +19,18 @@ type Link {
   owes_acknowledgment: Bool = false,
   can_write: Bool = true,
 }
+  claim @coordinator.jobs.line.plan == @plan
+  claim every method { @plan == old @plan }
 
 pub fn run(plan: Plan, patience: Patience, signals: sockets.SignalQueue) -> (Coordinator, Outcome) {
+  claim result.0.jobs.line.plan == plan and is_outcome_of(result.1, result.0)
+
+  // Moves are seen through, unless the input has ended.
+  claim has_seen_moves_through(result.0) or Coordinator.abandon called
+
+  // Nothing else reaches the equipment.
+  claim never uses Stdout except [Link.send_due]
+
   var link = Link {
     plan,
     coordinator: Coordinator(plan, patience),
@@ -32,7 +43,17 @@ pub fn run(plan: Plan, patience: Patience, signals: sockets.SignalQueue) -> (Coo
 }
 
 fn Link.run_to_end(edit self, signals: sockets.SignalQueue) -> Outcome {
+  claim is_outcome_of(result, @coordinator)
+  claim has_seen_moves_through(@coordinator) or Coordinator.abandon called
+
+  // No move starts once a `stop` line has been read, or a signal has come.
+  claim before Jobs.start(_, _) { not messages.parse returned some(:stop) }
+  claim before Jobs.start(_, _) { not sockets.SignalQueue.next returned some(_) }
+
   loop {
+    invariant if messages.parse returned some(:stop) { @coordinator.halt is not none }
+    invariant if sockets.SignalQueue.next returned some(_) { @coordinator.halt is not none }
+
     now = Clock.monotonic()
     @send_due(now)
     if @coordinator.outcome(now) is some(outcome) { return outcome }
@@ -50,6 +71,10 @@ fn Link.run_to_end(edit self, signals: sockets.SignalQueue) -> Outcome {
 }
 
 fn Link.receive(edit self, take chunk: List<u8>) {
+  claim if messages.parse returned some(:stop) or old @coordinator.halt is not none {
+    @coordinator.halt is not none
+  }
+
   now = Clock.monotonic()
   while @lines.next_from_buffer(edit chunk, false) catch _ { panic("lines have no limit") } {
     message = messages.parse(@lines.line()) else {
@@ -66,6 +91,10 @@ fn Link.receive(edit self, take chunk: List<u8>) {
 }
 
 fn Link.send_due(edit self, now: MonotonicTime) {
+  claim if old @coordinator.halt is not none {
+    @coordinator.halt is not none and Jobs.start never called
+  }
+
   var output = ""
   if replace(edit @owes_acknowledgment, false) {
     scanned = @coordinator.jobs.line.scanned.size
