@@ -19,6 +19,8 @@ type Link {
   owes_acknowledgment: Bool = false,
   can_write: Bool = true,
 }
+  // Moves are only held back from the equipment in a run that's winding down.
+  claim @can_write or @coordinator.halt is not none
   claim @coordinator.jobs.line.plan == @plan
   claim every method { @plan == old @plan }
 
@@ -28,8 +30,10 @@ pub fn run(plan: Plan, patience: Patience, signals: sockets.SignalQueue) -> (Coo
   // Moves are seen through, unless the input has ended.
   claim has_seen_moves_through(result.0) or Coordinator.abandon called
 
-  // Nothing else reaches the equipment.
-  claim never uses Stdout except [Link.send_due]
+  // Nothing else starts a move or reaches the equipment.
+  claim never uses Jobs.start except [Link.send_due]
+  claim never uses Stdout except [Link.write]
+  claim never uses Link.write except [Link.send_due]
 
   var link = Link {
     plan,
@@ -95,24 +99,49 @@ fn Link.send_due(edit self, now: MonotonicTime) {
     @coordinator.halt is not none and Jobs.start never called
   }
 
-  var output = ""
-  if replace(edit @owes_acknowledgment, false) {
-    scanned = @coordinator.jobs.line.scanned.size
-    output.add("{messages.acknowledgment(scanned, @coordinator.has_whole_batch())}\n")
+  // What's written is any acknowledgment that's owed, and then one command for each job that was
+  // repeated or started.
+  claim Link.write.calls.size == 1
+  claim before Link.write(link, output) {
+    any Coordinator.repeat_overdue returned repeated {
+      any Coordinator.start_moves returned started {
+        output
+          == link.acknowledgment_for(old @owes_acknowledgment)
+            + messages.commands(link.plan, repeated)
+            + messages.commands(link.plan, started)
+      }
+    }
   }
 
-  for job in @coordinator.repeat_overdue(now) {
+  claim Coordinator.start_moves.calls.size == 1 and Coordinator.repeat_overdue.calls.size == 1
+
+  repeated = @coordinator.repeat_overdue(now)
+  for job in repeated {
     Log.line("move {job.number} isn't confirmed, so asking again")
-    output.add("{messages.command(@plan, job)}\n")
   }
 
-  for job in @coordinator.start_moves(now) { output.add("{messages.command(@plan, job)}\n") }
-  @write(output)
+  started = @coordinator.start_moves(now)
+  is_owed = replace(edit @owes_acknowledgment, false)
+  @write(
+    @acknowledgment_for(is_owed)
+      + messages.commands(@plan, repeated)
+      + messages.commands(@plan, started)
+  )
+}
+
+fn Link.acknowledgment_for(self, is_owed: Bool) -> Text {
+  if not is_owed { return "" }
+  scanned = @coordinator.jobs.line.scanned.size
+  "{messages.acknowledgment(scanned, @coordinator.has_whole_batch())}\n"
 }
 
 // After a write fails, the moves underway still get their time to be confirmed. Nothing more is
 // written, since it might join a command that was cut off.
 fn Link.write(edit self, output: Str) {
+  claim io.write_stdout.calls.size == if old @can_write and not output.is_empty() { 1 } else { 0 }
+  claim before io.write_stdout(bytes) { bytes == output.bytes }
+  claim if io.write_stdout failed _ { not @can_write and @coordinator.halt is not none }
+
   if output.is_empty() or not @can_write { return }
   tasks.limit_waits(@write_timeout, () => io.write_stdout(output)) catch e {
     Log.line("can't write to the equipment: {e}")

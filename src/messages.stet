@@ -36,6 +36,13 @@ pub fn command(plan: Plan, job: Job) -> Text {
   }
 }
 
+// One line for each job.
+pub fn commands(plan: Plan, jobs: [Job]) -> Text {
+  claim result.bytes == jobs.flat_map(job => command(plan, job).bytes + ['\n'])
+
+  jobs.map(job => "{command(plan, job)}\n").join("")
+}
+
 // Tells the scanner how many of its reports have been recorded.
 pub fn acknowledgment(scanned: Size, is_whole_batch: Bool) -> Text {
   if is_whole_batch { "seen all" } else { "seen {scanned}" }
