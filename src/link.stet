@@ -58,6 +58,9 @@ fn Link.run_to_end(edit self, signals: sockets.SignalQueue) -> Outcome {
     invariant if messages.parse returned some(:stop) { @coordinator.halt is not none }
     invariant if sockets.SignalQueue.next returned some(_) { @coordinator.halt is not none }
 
+    // A signal may have come while the last input was handled, since the log can hold that up.
+    if signals.next(0s) is not none { @coordinator.halt_for(:stopped) }
+
     now = Clock.monotonic()
     @send_due(now)
     if @coordinator.outcome(now) is some(outcome) { return outcome }
@@ -116,10 +119,6 @@ fn Link.send_due(edit self, now: MonotonicTime) {
   claim Coordinator.start_moves.calls.size == 1 and Coordinator.repeat_overdue.calls.size == 1
 
   repeated = @coordinator.repeat_overdue(now)
-  for job in repeated {
-    Log.line("move {job.number} isn't confirmed, so asking again")
-  }
-
   started = @coordinator.start_moves(now)
   is_owed = replace(edit @owes_acknowledgment, false)
   @write(
@@ -127,6 +126,11 @@ fn Link.send_due(edit self, now: MonotonicTime) {
       + messages.commands(@plan, repeated)
       + messages.commands(@plan, started)
   )
+
+  // This comes last, so that a stalled log can't put off a new move until after a stop.
+  for job in repeated {
+    Log.line("move {job.number} isn't confirmed, so asking again")
+  }
 }
 
 fn Link.acknowledgment_for(self, is_owed: Bool) -> Text {

@@ -1,14 +1,15 @@
 #!/usr/bin/env python3
-"""Runs the built program, $PROGRAM, over real pipes: a large batch, a signal and a stalled reader."""
+"""Runs the built program, $PROGRAM, over real pipes: a large batch, signals and stalled readers."""
 import json
 import os
 import random
 import signal
 import subprocess
+import time
 from collections import deque
 
 
-def start(lanes, loop, a, b, *options):
+def start(lanes, loop, a, b, *options, log=None):
     plan = {
         "lanes": lanes,
         "recirculation": {"capacity": loop, "travel_ms": 0},
@@ -19,13 +20,23 @@ def start(lanes, loop, a, b, *options):
     with open("report", "w") as report:
         return subprocess.Popen(
             [os.environ["PROGRAM"], "plan.json", *options],
-            stdin=subprocess.PIPE, stdout=subprocess.PIPE, stderr=report, text=True,
+            stdin=subprocess.PIPE, stdout=subprocess.PIPE, stderr=log or report, text=True,
         )
 
 
 def say(process, text):
     process.stdin.write(text)
     process.stdin.flush()
+
+
+def fill(pipe):
+    """Fills a pipe, as a backlog of unread lines would, and returns how many bytes that took."""
+    size = 0
+    with open(f"/proc/self/fd/{pipe.fileno()}", "wb", buffering=0) as output:
+        os.set_blocking(output.fileno(), False)
+        while written := output.write(b"-" * 4096):
+            size += written
+    return size
 
 
 def expect_ending(process, code, text):
@@ -80,16 +91,41 @@ def signal_during_a_move():
 
 def equipment_that_stops_reading():
     process = start([2], 1, [["x"]], [], "--timeout", "200ms")
-    # Fill the pipe, as a backlog of unread commands would.
-    with open(f"/proc/self/fd/{process.stdout.fileno()}", "wb", buffering=0) as output:
-        os.set_blocking(output.fileno(), False)
-        while output.write(b"-" * 4096):
-            pass
+    fill(process.stdout)
     say(process, "carton 1 x\n")
     expect_ending(process, 3, "infeed: 1 x (unconfirmed)\n")
 
 
+def signal_while_the_log_is_stalled():
+    process = start([2], 1, [["x"]], [], log=subprocess.PIPE)
+    filler = fill(process.stderr)
+    say(process, "carton 1 x\n")
+    assert process.stdout.readline() == "seen 1\n"
+    assert process.stdout.readline() == "feed 1 carton 1 lane 1\n"
+
+    # The coordinator reads both lines, and is held up logging the first when the signal comes.
+    say(process, "hello\ndone 1\n")
+    time.sleep(0.3)
+    process.send_signal(signal.SIGTERM)
+    process.stderr.read(filler)
+    assert process.stdout.readline() == ""
+    assert process.wait(60) == 4 and "lane 1: 1 x\n" in process.stderr.read()
+
+
+def commands_are_sent_before_they_are_logged():
+    process = start([2], 1, [["x"]], [], "--timeout", "200ms", "--attempts", "2", log=subprocess.PIPE)
+    filler = fill(process.stderr)
+    say(process, "carton 1 x\n")
+    feed = "feed 1 carton 1 lane 1\n"
+    assert [process.stdout.readline() for _ in range(3)] == ["seen 1\n", feed, feed]
+    process.stderr.read(filler)
+    assert process.wait(60) == 3
+
+
 if __name__ == "__main__":
+    signal.alarm(120)  # A read of a line that never comes fails the script.
     large_batch()
     signal_during_a_move()
     equipment_that_stops_reading()
+    signal_while_the_log_is_stalled()
+    commands_are_sent_before_they_are_logged()
