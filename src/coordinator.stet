@@ -302,6 +302,9 @@ pub fn Coordinator.abandon(edit self) -> Outcome {
 }
 
 fn Coordinator.outcome_so_far(self) -> Outcome {
+  proved require @is_winding_down()
+  claim never panics
+
   if not @jobs.underway.is_empty() { return :unconfirmed }
   if @halt != :contradicted and @jobs.line.is_complete() { return :ended(:complete) }
   :halted(@halt else panic("with no job to give up on, only a halt ends a run early"))

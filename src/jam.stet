@@ -4,7 +4,7 @@
 // those that come back from the loop join a lane behind the needed carton. So the only cartons that
 // have to be diverted are those that are in front of it, or that are forced in front of it.
 import ./lane_choice { best_lane }
-import ./line { Carton, Line, Move, Source, lane_room }
+import ./line { Carton, Line, Move, Source, lane_room, room_in }
 import ./routes { Route, can_follow, cost, has_move, is_along, is_for_needed, is_next_on_a_pallet }
 
 pub data Diversion { route: Route, count: Int }
@@ -16,7 +16,7 @@ pub fn is_needed(line: Line, carton: Carton) -> Bool {
 }
 
 // How many cartons this route diverts, or none if it can't be followed.
-fn count_diversions(line: Line, route: Route, room_in_lanes: Int) -> Int? {
+fn count_diversions(line: Line, route: Route, room_in_lanes: i128) -> Int? {
   proved require route.lane < line.lanes.size and room_in_lanes == lane_room(line)
   claim (result is not none) == can_follow(line, route)
   claim if result is some(count) { count == cost(line, route) }
@@ -40,7 +40,8 @@ fn count_diversions(line: Line, route: Route, room_in_lanes: Int) -> Int? {
   if route.source is none { return route.ahead }
 
   // The lane has to be cleared, and so do the cartons ahead that the other lanes have no room for.
-  lane.cartons.size + max(route.ahead - (room_in_lanes - lane.room()), 0)
+  prove room_in_lanes >= room_in(lane)
+  lane.cartons.size + Int(max(route.ahead - (room_in_lanes - lane.room()), 0))
 }
 
 fn cheapest(line: Line, routes: [Route]) -> Diversion? {
@@ -171,6 +172,10 @@ pub fn next_move(line: Line, route: Route) -> Move {
 }
 
 fn divert_or_make_room(line: Line, lane: Size) -> Move {
+  proved require lane < line.lanes.size and line.lanes[lane].cartons.size > 0
+  proved require lane_room(line) + room_in(line.recirculation) > 0
+  claim never panics
+
   if line.recirculation.room() > 0 {
     return Move { action: :divert, carton: line.lanes[lane].cartons[0], lane }
   }

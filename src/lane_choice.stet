@@ -6,6 +6,8 @@ import ./plan { Product }
 const never_due = Int.max_value()
 
 fn turns_until(pallet: Pallet, product: Product) -> Int {
+  proved require pallet.cartons.size <= pallet.order.size
+
   pallet.order[pallet.cartons.size..].find(product) else never_due
 }
 

@@ -96,10 +96,11 @@ pub fn Line.waiting(self, source: Source) -> [Carton] {
 pub spec fn room_in(queue: Queue) -> Int { queue.capacity - queue.cartons.size }
 pub spec fn lane_room(line: Line) -> Int { line.lanes.sum(lane => room_in(lane)) }
 
-pub fn Line.room_in_lanes(self) -> Int {
-  claim result == lane_room(self)
+// An i128 holds the total, however many lanes there are.
+pub fn Line.room_in_lanes(self) -> i128 {
+  claim result == lane_room(self) and 0 <= result <= @lanes.size * 1_000_000_000
 
-  @lanes.sum(lane => lane.room())
+  @lanes.sum(lane => i128(lane.room()))
 }
 
 pub fn Line.is_complete(self) -> Bool { @pallet_a.needed() is none and @pallet_b.needed() is none }

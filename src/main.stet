@@ -2,6 +2,10 @@
 //
 // Commands go to the equipment on standard output, and its messages come on standard input. All
 // that's for the operator goes to standard error.
+
+// A crash would leave moves underway, and no report of where the cartons are.
+must only panic explicitly
+
 import cli
 import io
 import sockets

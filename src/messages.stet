@@ -1,6 +1,6 @@
 // The lines of text that are exchanged with the equipment. README.md describes them.
 import ./jobs { Job }
-import ./plan { Plan, Product }
+import ./plan { Plan, Product, listed_products }
 
 // What the equipment can say.
 pub type Message =
@@ -22,8 +22,19 @@ pub fn parse(line: [u8]) -> Message? {
 
 fn parse_number(digits: Str) -> Size? { Size.of(try digits.parse_digits(10)) }
 
+// Whether the plan has a slot for this job, if it's a pick.
+pub spec fn is_in_plan(plan: Plan, job: Job) -> Bool {
+  if job.move.action is :pick(robot, position) {
+    position < listed_products(plan, robot).size
+  } else {
+    true
+  }
+}
+
 // A job's command. Lanes count from 1 here, as people count them.
 pub fn command(plan: Plan, job: Job) -> Text {
+  proved require is_in_plan(plan, job)
+
   subject = "{job.number} carton {job.move.carton.number} lane {job.move.lane + 1}"
   match job.move.action {
     :feed(:infeed) => "feed {subject}"
@@ -38,6 +49,7 @@ pub fn command(plan: Plan, job: Job) -> Text {
 
 // One line for each job.
 pub fn commands(plan: Plan, jobs: [Job]) -> Text {
+  proved require every job in jobs { is_in_plan(plan, job) }
   claim result.bytes == jobs.flat_map(job => command(plan, job).bytes + ['\n'])
 
   jobs.map(job => "{command(plan, job)}\n").join("")

@@ -52,6 +52,9 @@ pub fn Plan.order(self, robot: Robot) -> List<Product> {
 
 // Where a robot puts the carton at this position in its order.
 pub fn Plan.slot(self, robot: Robot, position: Size) -> Slot {
+  proved require position < listed_products(self, robot).size
+  claim never panics
+
   spec layers = listed_layers(self, robot)
 
   // The slot is one that the plan has, it comes after `position` others, and it's for this product.
@@ -61,9 +64,12 @@ pub fn Plan.slot(self, robot: Robot, position: Size) -> Slot {
 
   var left = position
   for index, layer in @layers(robot) {
+    invariant left + layers[..index].sum(each => each.size) == position
+
     if left < layer.size { return Slot { layer: index + 1, number: left + 1 } }
     left -= layer.size
   }
 
+  prove listed_products(self, robot).size == layers.sum(layer => layer.size)
   panic("the position is within the order")
 }

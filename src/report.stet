@@ -23,6 +23,8 @@ pub table exit_code(outcome: Outcome) -> u8 {
 }
 
 pub fn account(plan: Plan, run: Coordinator, outcome: Outcome) -> Text {
+  proved require run.jobs.line.plan == plan
+
   jobs = run.jobs
   var lines: List<Text> = [headline(outcome)]
   for job in jobs.underway { lines.push("  {messages.command(plan, job)}") }
