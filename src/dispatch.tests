@@ -1,5 +1,6 @@
 import ./line { Action }
-import ./sample_lines { line_of, move_of, plan_of }
+import ./plan { Product }
+import ./sample_lines { line_of, make, move_of, plan_of }
 
 const usual = Conditions { are_more_coming: true, is_loop_carton_back: true }
 const batch_ended = Conditions { ..usual, are_more_coming: false }
@@ -40,6 +41,41 @@ test "nothing is diverted until neither robot can proceed" {
 test "the last free place isn't given to a carton that can wait" {
   var jobs = Jobs(line_of(plan_of([3], 1, "abc", ""), ["ab"], recirculating: "x", infeed: "c"))
   expect start_all(edit jobs) == [(:pick(:a, 0), 0)]
+}
+
+test "a carton may come back from the loop to the last free place, since that frees another" {
+  var jobs = Jobs(line_of(plan_of([3], 1, "abc", ""), ["ab"], recirculating: "c"))
+  expect start_all(edit jobs) == [(:pick(:a, 0), 0), (:feed(:recirculation), 0)]
+}
+
+// The conveyor's move, if any, while robot a takes the "a" from a lane of its own.
+fn fed_meanwhile(lane: Str, infeed: Str, recirculating: Str = "") -> Action? {
+  var line = line_of(plan_of([1, 4], 4, "dabcd", ""), ["d", lane], recirculating)
+  make(edit line, :pick(:a, 0), 0)
+  line.scan("a")
+  make(edit line, :feed(:infeed), 0)
+  line.scan(Product(infeed))
+
+  var jobs = Jobs(line)
+  start_all(edit jobs).get(1)?.0
+}
+
+test "while a robot works, a carton is let in only behind those that are due no later" {
+  expect fed_meanwhile("b", infeed: "c") == :feed(:infeed)
+  expect fed_meanwhile("c", infeed: "c") == :feed(:infeed)
+  expect fed_meanwhile("c", infeed: "b") is none
+  expect fed_meanwhile("bd", infeed: "c") is none
+  expect fed_meanwhile("", infeed: "x") is none
+}
+
+test "a product is due at its next place in the order, and not at one that's been filled" {
+  expect fed_meanwhile("c", infeed: "d") == :feed(:infeed)
+  expect fed_meanwhile("d", infeed: "c") is none
+}
+
+test "while a robot works, the loop goes before the infeed, but doesn't hold it up" {
+  expect fed_meanwhile("b", infeed: "c", recirculating: "c") == :feed(:recirculation)
+  expect fed_meanwhile("c", infeed: "c", recirculating: "b") == :feed(:infeed)
 }
 
 test "a carton isn't called back before it has gone around the loop" {
