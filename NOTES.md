@@ -32,7 +32,8 @@
   without a time limit. If there's no room to free a further carton, the run ends as jammed.
 - Spare cartons stay where they are when both pallets are complete.
 - A move counts as underway once its command is sent, so it's still retried after a stop. A second
-  signal changes nothing.
+  signal changes nothing. One that comes before the plan has been read ends the program at once,
+  with nothing sent and no report.
 - When a move's last attempt times out, no new move starts, and the run ends once the other moves
   are confirmed or have timed out too. If it's confirmed before then, the run carries on.
 - The report lists an unconfirmed carton where it was last known to be, and marks it.

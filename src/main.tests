@@ -165,3 +165,24 @@ test "an unconfirmed move doesn't hide that the scanner contradicted itself" wit
     expect session.process.stderr().contains("contradicted: ")
   })
 }
+
+test "the report names every move that's in doubt, and marks just those cartons" with scenarios {
+  with_session((edit session) => {
+    session.start_picking()
+    expect session.say("carton 2 tea\ncarton 3 tea\n") == "seen 3\nfeed 3 carton 2 lane 1\n"
+    session.process.close_input()
+    expect session.process.wait_for_exit(1s) == 3
+    expect session.process.stderr() == """
+      unconfirmed: check by hand whether these moves were made
+        pick 2 carton 1 lane 1 robot a layer 1 slot 1
+        feed 3 carton 2 lane 1
+      pallet a (needs cola): empty
+      pallet b (needs tea): empty
+      lane 1: 1 cola (unconfirmed)
+      loop: empty
+      infeed: 2 tea (unconfirmed), 3 tea
+      diversions: 0
+
+      """
+  })
+}

@@ -28,8 +28,9 @@ pub type Plant {
   pub working: List<Work> = [],
   pub commands: Map<Int, Text> = Map(),
   pub diversions: Int = 0,
+  pub seen: Int = 0,
+  pub silent_device: Text? = none,  // It goes on making moves, but confirms none.
   back_at: Map<Int, Int> = Map(),
-  seen: Int = 0,
   is_end_seen: Bool = false,
   outbox: List<(Int, Text)> = [],
 }
@@ -49,6 +50,14 @@ fn Plant.send(edit self, message: Str) {
   }
 }
 
+fn Plant.confirm(edit self, words: [Text]) {
+  if device_of(words) != @silent_device { @send("done {words[1]}") }
+}
+
+pub fn device_of(words: [Text]) -> Text {
+  if words[0] == "pick" { words[7] } else { "conveyor" }
+}
+
 fn number(word: Str) -> Int { word.to_int() else panic("{word} is a number") }
 
 pub fn Plant.hear(edit self, line: Str) {
@@ -62,12 +71,12 @@ pub fn Plant.hear(edit self, line: Str) {
   job = number(words[1])
   if @commands.get(job) is some(earlier) {
     expect earlier == line
-    if not @working.any(work => work.number == job) { @send("done {job}") }
+    if not @working.any(work => work.number == job) { @confirm(words) }
     return
   }
 
   @commands[job] = line
-  device = if words[0] == "pick" { words[7] } else { "conveyor" }
+  device = device_of(words)
   expect @working.all(work => work.device != device and work.words[3] != words[3])
   if words[0] == "divert" {
     expect @working.is_empty() and not @can_pick(0) and not @can_pick(1)
@@ -131,7 +140,7 @@ fn Plant.finish(edit self, work: Work) {
     else => @stacked[robot_of(work.words)].push(@lanes[lane].remove(0))
   }
 
-  @send("done {work.number}")
+  @confirm(work.words)
 }
 
 fn Plant.scan(edit self) {
@@ -139,6 +148,14 @@ fn Plant.scan(edit self) {
   visible = min(@fed + @setup.scanner_reach, @setup.batch.size)
   for index in @seen..visible { @send("carton {index + 1} {@setup.batch[index]}") }
   if visible == @setup.batch.size { @send("end {visible}") }
+}
+
+// Where a carton really is, in the report's words.
+pub fn Plant.place_of(self, carton: Int) -> Text {
+  if carton > @fed { return "infeed" }
+  if @circling.has(carton) { return "loop" }
+  if @lanes.find_where(lane => lane.has(carton)) is some(index) { return "lane {index + 1}" }
+  if @stacked[0].has(carton) { "pallet a" } else { "pallet b" }
 }
 
 // Lets one tick pass, and returns the messages that reach the coordinator.

@@ -56,11 +56,36 @@ fn check_report(setup: Setup, floor: Plant, report: Str) {
   expect report.contains("loop: {listing(setup, floor.circling)}\n")
   expect report.contains("diversions: {floor.diversions}\n")
 
-  // The last cartons may not have been scanned.
-  expect any last in floor.fed..=setup.batch.size {
+  // The last cartons may not have been scanned, but any that were acknowledged have.
+  expect any last in max(floor.fed, floor.seen)..=setup.batch.size {
     waiting = List.filled_by(last - floor.fed, index => floor.fed + index + 1)
     report.contains("infeed: {listing(setup, waiting)}\n")
   }
+}
+
+fn unconfirmed_commands(report: Str) -> List<Text> {
+  report.lines().filter_map(line => line.strip_prefix("  ")).map(command => copy command)
+}
+
+// The report has to list each carton once. Those in the commands that it gives are marked, and all
+// the others have to be where they really are.
+fn check_report_in_doubt(floor: Plant, report: Str) {
+  in_doubt = unconfirmed_commands(report).map(command => copy command.words().list()[3])
+  var listed = List<Int>()
+  for line in report.lines() {
+    (label, some(cartons)) = line.cut_text(": ") else continue
+    if label == "unconfirmed" or label == "diversions" or cartons == "empty" { continue }
+    for entry in cartons.split_text(", ") {
+      number = entry.cut(' ').0
+      carton = number.to_int() else panic("a carton's number")
+      listed.push(carton)
+      expect entry.ends_with(" (unconfirmed)") == in_doubt.has(number)
+      expect in_doubt.has(number) or label.cut_text(" (").0 == floor.place_of(carton)
+    }
+  }
+
+  expect listed.sorted() == List.filled_by(listed.size, index => index + 1)
+  expect listed.size >= max(floor.fed, floor.seen) and not in_doubt.is_empty()
 }
 
 fn job_numbers(output: Str) -> Set<Text> {
@@ -68,19 +93,34 @@ fn job_numbers(output: Str) -> Set<Text> {
   Set.of(commands.map(line => copy line.words().list()[1]))
 }
 
+// What may happen partway through a batch.
+type Upset = stop_line | signal | end_of_input | silence(device: Text)
+
+const attempts = 100
+
 // Runs one batch, and returns the first word of the outcome.
-fn run_shift(setup: Setup, seed: u64, stop_at_tick: Int? = none) -> Text {
+fn run_shift(setup: Setup, seed: u64, upset: Upset? = none, at_tick: Int = 0) -> Text {
   var outcome = ""
   scenarios.run(program.main, autostart: false, files: [("plan", plan_file(setup).bytes)], () => {
-    process = start_command("plan --timeout 500ms --attempts 100")
+    process = start_command("plan --timeout 500ms --attempts {attempts}")
+    wait(plant.tick)  // The run begins once the plan has been read.
     var floor = Plant(setup, seed), heard = 0, ticks = 0, jobs_at_stop: Set<Text>? = none
     while process.exit_code() is none {
       ticks += 1
       expect ticks < 10_000
-      if ticks == stop_at_tick {
-        process.type_text("stop\n")
+      if ticks == at_tick and upset is some(kind) {
+        match kind {
+          :stop_line => process.type_text("stop\n")
+          :signal => process.signal(:term)
+          :end_of_input => {
+            process.close_input()
+            expect process.wait_for_exit(plant.tick) is not none
+          }
+          :silence(device) => floor.silent_device = device
+        }
+
         wait(1ms)
-        jobs_at_stop = job_numbers(process.stdout())
+        if kind is not :silence(_) { jobs_at_stop = job_numbers(process.stdout()) }
         continue
       }
 
@@ -91,10 +131,22 @@ fn run_shift(setup: Setup, seed: u64, stop_at_tick: Int? = none) -> Text {
     }
 
     if jobs_at_stop is some(jobs) { expect job_numbers(process.stdout()) == jobs }
-    check_report(setup, floor, process.stderr())
     headline = process.stderr().lines().first_where(line => line.has(':')) else panic("a report")
     outcome = headline.cut(':').0
-    expect (outcome == "complete") == (floor.next_on(0) is none and floor.next_on(1) is none)
+    if outcome == "unconfirmed" {
+      while not floor.working.is_empty() { _ = floor.advance() }
+      check_report_in_doubt(floor, process.stderr())
+
+      // Only the silent device's move is given up, and only after all its attempts.
+      if upset is some(:silence(device)) {
+        [command] = unconfirmed_commands(process.stderr()) else panic("a device has one move")
+        expect plant.device_of(command.words().map(word => copy word)) == device
+        expect process.stdout().lines().count(line => line == command) == attempts
+      }
+    } else {
+      check_report(setup, floor, process.stderr())
+      expect (outcome == "complete") == (floor.next_on(0) is none and floor.next_on(1) is none)
+    }
   })
 
   outcome
@@ -117,6 +169,21 @@ test "a tight line only jams if it can't hold the batch" (seed: u64) with scenar
 test "a stop at any moment leaves every carton accounted for" (seed: u64) with scenarios {
   var rng = random.new(seed)
   setup = Setup { ..random_setup(edit rng), loop_capacity: 15 }
-  outcome = run_shift(setup, seed, stop_at_tick: 1 + rng.below(80))
+  outcome = run_shift(setup, seed, each(Upset.stop_line, :signal), at_tick: 1 + rng.below(80))
   expect outcome == "stopped" or outcome == "complete"
+}
+
+test "input that ends at any moment leaves every carton accounted for" (seed: u64) with scenarios {
+  var rng = random.new(seed)
+  setup = Setup { ..random_setup(edit rng), loop_capacity: 15 }
+  outcome = run_shift(setup, seed, :end_of_input, at_tick: 1 + rng.below(80))
+  expect outcome is "unconfirmed" | "disconnected" | "complete"
+}
+
+test "a device that falls silent leaves only its own carton in doubt" (seed: u64) with scenarios {
+  var rng = random.new(seed)
+  setup = Setup { ..random_setup(edit rng), loop_capacity: 15 }
+  devices: List<Text> = ["a", "b", "conveyor"]
+  outcome = run_shift(setup, seed, :silence(devices[rng.below(3)]), at_tick: 1 + rng.below(40))
+  expect outcome is "unconfirmed" | "complete"
 }

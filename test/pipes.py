@@ -66,14 +66,17 @@ def large_batch(size=10_000, lane_count=12, lane_capacity=8, loop_capacity=1000)
         carton, lane = int(words[3]), lanes[int(words[5]) - 1]
         assert {"feed": infeed, "recall": loop}.get(words[0], lane).popleft() == carton
         if words[0] == "pick":
-            stacked[words[7]].append(batch[carton - 1])
+            stacked[words[7]].append(carton)
         else:
             (loop if words[0] == "divert" else lane).append(carton)
         assert len(lane) <= lane_capacity and len(loop) <= loop_capacity
         say(process, f"done {words[1]}\n")
 
     expect_ending(process, 0, "complete: ")
-    assert stacked == orders
+    for robot, cartons in stacked.items():
+        assert [batch[carton - 1] for carton in cartons] == orders[robot]
+        listing = ", ".join(f"{carton} {batch[carton - 1]}" for carton in cartons)
+        expect_ending(process, 0, f"pallet {robot} (complete): {listing}\n")
 
 
 def signal_during_a_move():
