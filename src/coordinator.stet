@@ -241,6 +241,9 @@ pub fn Coordinator.next_wakeup(self, now: MonotonicTime) -> MonotonicTime? {
 
   claim if @back_at.first() is some(back) and now < back { result is some(time) and time <= back }
 
+  // A carton that's already back doesn't keep waking it.
+  claim if result is some(time) { now < time or time == @retries.next_deadline() }
+
   deadline = @retries.next_deadline()
   back_at = @back_at.first() else return deadline
   if back_at <= now { deadline } else { min(back_at, deadline else back_at) }

@@ -80,6 +80,14 @@ test "a diverted carton is called back when it has gone around" {
   expect run.hear(["stop", "done 6"]).is_empty() and run.outcome() == :ended(:complete)
 }
 
+test "a carton that's back but isn't needed is no reason to wake up" {
+  var run = Run(plan_of([1], 2, "yz", "", travel_ms: 3000))
+  expect run.hear(["carton 1 x", "carton 2 y"]) == ["feed 1 carton 1 lane 1"]
+  expect run.hear(["done 1"]) == ["divert 2 carton 1 lane 1"]
+  expect run.hear(["done 2"]) == ["feed 3 carton 2 lane 1"]
+  expect run.after(3s).is_empty() and run.coordinator.next_wakeup(run.now) == run.now + 7s
+}
+
 test "the scanner's reports count once each, and only in order" {
   var run = Run(plan_of([3], 1, "z", ""))
   _ = run.hear(["carton 1 x", "carton 3 z", "carton 1 x", "end 3"])

@@ -186,3 +186,29 @@ test "the report names every move that's in doubt, and marks just those cartons"
       """
   })
 }
+
+test "each scanner report is acknowledged, even a repeat, but only as far as it's recorded"
+    with scenarios {
+  with_session((edit session) => {
+    session.start_picking()
+    expect session.say("carton 1 cola\n") == "seen 1\n"
+    expect session.say("carton 3 soap\n") == "seen 1\n"
+    expect session.say("end 2\n") == "seen 1\n"
+    expect session.say("carton 2 soap\n") == "seen all\n"
+    expect session.say("end 2\n") == "seen all\n"
+  })
+}
+
+test "by default, a command is sent three times, 30 s apart" with scenarios {
+  scenarios.run(main, autostart: false, files: [("plan", small_plan.bytes)], () => {
+    var session = Session { process: start_command("plan") }
+    session.start_picking()
+    for _ in 0..2 {
+      expect session.output_after(29s) == ""
+      expect session.output_after(1s) == "pick 2 carton 1 lane 1 robot a layer 1 slot 1\n"
+    }
+
+    expect session.output_after(29s) == "" and session.process.exit_code() is none
+    expect session.output_after(1s) == "" and session.process.exit_code() == 3
+  })
+}

@@ -9,6 +9,8 @@ test parse {
   ""                          => none
   "done"                      => none
   "done -1"                   => none
+  "carton 1 Cola"             => :carton(1, "Cola")
+  "stop now"                  => none
   "done 1 2"                  => none
   "carton 1"                  => none
   "carton x cola"             => none
@@ -17,6 +19,11 @@ test parse {
 
 expect parse(concat(["carton 1 ", [0xff]])) is none
 expect parse(concat(["carton 1 a", [0x1b]])) is none
+
+test "any number and product are read as they were written" (number: Size, product: Product) {
+  expect parse("carton {number} {product}") == :carton(number, product)
+  expect parse("end {number}") == :end(number) and parse("done {number}") == :done(number)
+}
 
 fn command_for(action: Action) -> Text {
   move = Move { action, carton: Carton { number: 5, product: "z" }, lane: 1 }

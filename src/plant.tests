@@ -64,7 +64,11 @@ pub fn Plant.hear(edit self, line: Str) {
   if @is_lost() { return }
   words = line.words().map(word => copy word)
   if words[0] == "seen" {
-    if words[1] == "all" { @is_end_seen = true } else { @seen = number(words[1]) }
+    // The scanner stops repeating what's acknowledged, so to acknowledge more would lose cartons.
+    count = if words[1] == "all" { @setup.batch.size } else { number(words[1]) }
+    expect @seen <= count <= @fed + @setup.scanner_reach
+    @seen = count
+    @is_end_seen = words[1] == "all"
     return
   }
 

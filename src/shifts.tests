@@ -158,6 +158,23 @@ test "with a long enough loop, every batch is stacked" (seed: u64) with scenario
   expect run_shift(setup, seed) == "complete"
 }
 
+test "a long batch is stacked, though the scanner sees little of it at once" with scenarios {
+  var rng = random.new(1)
+  layers = List.filled_by(10, _ => List.filled_by(3, _ => "p{rng.below(5)}"))
+  var batch = (layers + layers).flat_map(layer => layer)
+  rng.shuffle(edit batch)
+  setup = Setup {
+    lane_capacities: [3, 2, 3],
+    loop_capacity: 60,
+    pallets: [layers, layers.reversed()],
+    batch,
+    scanner_reach: 3,
+    loss_percent: 10,
+  }
+
+  expect run_shift(setup, 1) == "complete"
+}
+
 test "a tight line only jams if it can't hold the batch" (seed: u64) with scenarios {
   var rng = random.new(seed)
   setup = random_setup(edit rng)
