@@ -73,10 +73,7 @@ proof fn no_route_avoids_an_ending(
   require if are_more_coming { has_only_scanned_more(line, later) } else { later == line }
   claim not (is_for_needed(later, route) and can_follow(later, route))
 
-  prove can_follow(later, route) == can_follow(line, route)
-
   if route.source != :infeed or route.ahead < line.infeed.size {
-    prove is_for_needed(later, route) == is_for_needed(line, route)
     endings.a_route_is_for_a_carton_left(line, route)
   }
 }
