@@ -32,6 +32,9 @@ pub type Coordinator {
     @jobs.line.plan == old @jobs.line.plan and @retries.patience == old @retries.patience
   }
 
+  // Job numbers only go up, so an old confirmation is never taken for a new job's.
+  claim every method { @jobs.started >= old @jobs.started }
+
   // A halt is for good, and no move starts after it.
   claim every method {
     if old @halt is not none { @halt is not none and @jobs.started == old @jobs.started }

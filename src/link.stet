@@ -49,6 +49,7 @@ pub fn run(plan: Plan, patience: Patience, signals: sockets.SignalQueue) -> (Coo
 fn Link.run_to_end(edit self, signals: sockets.SignalQueue) -> Outcome {
   claim is_outcome_of(result, @coordinator)
   claim has_seen_moves_through(@coordinator) or Coordinator.abandon called
+  claim before Coordinator.abandon(_) { Stdin.read returned :closed | :failed(_) | :malformed }
 
   // No move starts once a `stop` line has been read, or a signal has come.
   claim before Jobs.start(_, _) { not messages.parse returned some(:stop) }
@@ -81,6 +82,9 @@ fn Link.receive(edit self, take chunk: List<u8>) {
   claim if messages.parse returned some(:stop) or old @coordinator.halt is not none {
     @coordinator.halt is not none
   }
+
+  // Every message that can be read is passed on.
+  claim after messages.parse(_) returned some(parsed) { Coordinator.receive(_, parsed, _) called }
 
   now = Clock.monotonic()
   while @lines.next_from_buffer(edit chunk, false) catch _ { panic("lines have no limit") } {
