@@ -73,25 +73,60 @@ A command that isn't confirmed within `--timeout` is sent again with the same mo
 ## What's proved
 
 These hold for the coordinator's record of the line, which is true to the real one if the equipment
-does its duties.
+does its duties. They start from the plan and the messages as they were parsed.
 
-- Each pallet holds the products of its order, in that order, and no lane or loop is overfilled,
-  in whatever order the moves underway finish.
+**Cartons**
+- Each pallet holds the products that the plan lists, in that order, and no lane or loop holds more
+  than the plan allows, in whatever order the moves underway finish. The layer and slot that are
+  worked out for a pick are the plan's for that position.
 - Every scanned carton is in exactly one place. No two moves underway have the same carton.
-- A timeout only repeats a move that's underway, under its own number. A confirmation counts once,
-  and one for a move that isn't underway moves no carton.
+- The record changes only when the next carton is scanned, or a move starts or is confirmed. A
+  scanner that contradicts itself halts the run.
+
+**Commands and confirmations**
+- Each move that's recorded as underway has its command written once, unless output has failed. The
+  only other things written are repeats and `seen`.
+- A move is repeated only when its timeout has passed, under its own number, and up to `--attempts`
+  sends in all.
+- A confirmation makes that move and no other, and leaves the rest underway. It counts once, and one
+  for a move that isn't underway changes nothing in the record.
+
+**Choosing moves**
+- A pick that can start comes before any other move: robot a's first, and from the lowest lane.
 - A carton is diverted only when nothing is moving and no lane has a needed carton in front.
-- If any sequence of conveyor moves would free a scanned carton that's needed, the run doesn't end
-  as jammed or short, and the coordinator follows a route that diverts no more than that sequence.
-- Once a stop has been received, no new move starts.
+- If any sequence of conveyor moves would free a scanned carton that's needed, the coordinator
+  follows a route that diverts no more than that sequence. Otherwise it diverts only if every lane
+  is full and a carton is waiting on the infeed.
+- The infeed only gets the line's last free place for a needed carton that goes to a lane's front.
+
+**Endings**
+- Once a `stop` line or a signal has been read, no new move starts. Unless the input ends, a run
+  only ends when each move has been confirmed or its last attempt has timed out.
+- Only `unconfirmed` leaves a move underway, and it always does.
+- `complete` means that both pallets hold all that the plan lists, from a scanner that hasn't
+  contradicted itself.
+- `jammed` and `short` mean that a pallet is unfinished, and that no conveyor moves at all could
+  free a needed carton, whatever is still to be scanned. It's `short` only if the whole batch has
+  been scanned and no needed carton is left, and `jammed` only if one is left or may yet come.
+- A run that isn't over has a time to wake up at, unless it's waiting for the scanner with an empty
+  infeed and no needed carton.
+
+No index or arithmetic in this program's own code can crash a run, apart from a 64-bit counter
+running out. That leaves out Stet's libraries, running out of memory, and one check at run time:
+that the line reader, which is given no limit, never finds a line too long.
 
 ## What's only tested
 
-- Reading the plan into each pallet's order, the text of the messages (including the layer and slot),
-  the scanner's bookkeeping, the timers, signals, the wait for moves at a stop, and the final report.
+- Reading the plan and the options, splitting input into lines, and the text of each message,
+  including what `seen` acknowledges.
+- That signals are noticed, that the loop sleeps for the right time, and that a carton gets its
+  travel time before it's recalled.
+- The final report and the exit code. Random batches are stopped, cut off or left with a silent
+  device at any moment, and the report is compared with where the cartons really are.
 - That a run gets to its end. Random batches run against simulated equipment that loses, delays and
   repeats messages, and 10,000 cartons run over real pipes.
-- The choice of lanes, and making room when no needed carton has been scanned yet.
+- The choice of lanes, which cartons are let in while a robot works, ties between diversions, and
+  which lane is cleared when no needed carton has been scanned yet.
 
 Each jam is cleared with the fewest diversions. That needn't be the fewest over a whole batch, and on
 a tight line other early choices might have avoided a later `jammed`.
