@@ -95,8 +95,8 @@ does its duties. They start from the plan and the messages as they were parsed.
 - A pick that can start comes before any other move: robot a's first, and from the lowest lane.
 - A carton is diverted only when nothing is moving and no lane has a needed carton in front.
 - If any sequence of conveyor moves would free a scanned carton that's needed, the coordinator
-  follows a route that diverts no more than that sequence. Otherwise it diverts only if every lane
-  is full and a carton is waiting on the infeed.
+  follows a route that diverts no more than that sequence. With no such route, it diverts only if
+  every lane is full and a carton is waiting on the infeed.
 - The infeed only gets the line's last free place for a needed carton that goes to a lane's front.
 
 **Endings**
@@ -125,6 +125,7 @@ that the line reader, which is given no limit, never finds a line too long.
   device at any moment, and the report is compared with where the cartons really are.
 - That a run gets to its end. Random batches run against simulated equipment that loses, delays and
   repeats messages, and 10,000 cartons run over real pipes.
+- That both robots and the conveyor work at once.
 - The choice of lanes, which cartons are let in while a robot works, ties between diversions, and
   which lane is cleared when no needed carton has been scanned yet.
 

@@ -148,7 +148,7 @@ fn Link.acknowledgment_for(self, is_owed: Bool) -> Text {
 fn Link.write(edit self, output: Str) {
   claim io.write_stdout.calls.size == if old @can_write and not output.is_empty() { 1 } else { 0 }
   claim before io.write_stdout(bytes) { bytes == output.bytes }
-  claim if io.write_stdout failed _ { not @can_write and @coordinator.halt is not none }
+  claim @can_write == (old @can_write and io.write_stdout never failed)
 
   if output.is_empty() or not @can_write { return }
   tasks.limit_waits(@write_timeout, () => io.write_stdout(output)) catch e {
