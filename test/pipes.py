@@ -99,20 +99,36 @@ def equipment_that_stops_reading():
     expect_ending(process, 3, "infeed: 1 x (unconfirmed)\n")
 
 
-def signal_while_the_log_is_stalled():
-    process = start([2], 1, [["x"]], [], log=subprocess.PIPE)
+def stall_the_log(last_words, meanwhile, *options):
+    """During move 1, holds the coordinator up at a log line, which it reads with `last_words`."""
+    process = start([2], 1, [["x"]], [], *options, log=subprocess.PIPE)
     filler = fill(process.stderr)
     say(process, "carton 1 x\n")
     assert process.stdout.readline() == "seen 1\n"
     assert process.stdout.readline() == "feed 1 carton 1 lane 1\n"
-
-    # The coordinator reads both lines, and is held up logging the first when the signal comes.
-    say(process, "hello\ndone 1\n")
+    say(process, "hello\n" + last_words)
     time.sleep(0.3)
-    process.send_signal(signal.SIGTERM)
+    meanwhile(process)
     process.stderr.read(filler)
+    return process
+
+
+def stop_while_the_log_is_stalled(stop):
+    process = stall_the_log("done 1\n", stop)
     assert process.stdout.readline() == ""
     assert process.wait(60) == 4 and "lane 1: 1 x\n" in process.stderr.read()
+
+
+def confirmation_while_the_log_is_stalled():
+    def confirm_and_outlast_the_timeout(process):
+        say(process, "done 1\n")
+        time.sleep(2)
+
+    options = ["--timeout", "2s", "--attempts", "1"]
+    process = stall_the_log("", confirm_and_outlast_the_timeout, *options)
+    assert process.stdout.readline() == "pick 2 carton 1 lane 1 robot a layer 1 slot 1\n"
+    say(process, "done 2\n")
+    assert process.wait(60) == 0
 
 
 def commands_are_sent_before_they_are_logged():
@@ -130,5 +146,7 @@ if __name__ == "__main__":
     large_batch()
     signal_during_a_move()
     equipment_that_stops_reading()
-    signal_while_the_log_is_stalled()
+    stop_while_the_log_is_stalled(lambda process: process.send_signal(signal.SIGTERM))
+    stop_while_the_log_is_stalled(lambda process: say(process, "stop\n"))
+    confirmation_while_the_log_is_stalled()
     commands_are_sent_before_they_are_logged()
