@@ -212,3 +212,43 @@ test "by default, a command is sent three times, 30 s apart" with scenarios {
     expect session.output_after(1s) == "" and session.process.exit_code() == 3
   })
 }
+
+table Happening | text: Str {
+  scan_cola     | "carton 1 cola\n"
+  scan_tea      | "carton 2 tea\n"
+  contradiction | "carton 1 soap\n"
+  batch_end     | "end 2\n"
+  done_1        | "done 1\n"
+  done_2        | "done 2\n"
+  done_3        | "done 3\n"
+  stop          | "stop\n"
+}
+
+// Messages that arrive together.
+type Burst = List<Happening> where it.size <= 4
+type Bursts = List<Burst> where it.size <= 5
+
+// All that a run writes, when `filler` follows each message and the input ends with the last burst.
+fn transcript(bursts: Bursts, filler: Str) -> Text {
+  var written = ""
+  with_session((edit session) => {
+    wait(1s)
+    for index, burst in bursts {
+      if index > 0 { wait(6s) }
+      session.process.type_text(burst.map(happening => "{happening.text}{filler}").join(""))
+    }
+
+    session.process.close_input()
+    expect session.process.wait_for_exit(1s) is not none
+    written = session.process.stdout() + session.process.stderr()
+  })
+
+  written
+}
+
+test "all that has arrived is heard before anything is done, however many reads that takes" (
+  bursts: Bursts,
+) with scenarios {
+  blank_line = " ".repeat(64 * 1024) + "\n"
+  expect transcript(bursts, blank_line) == transcript(bursts, "")
+}
