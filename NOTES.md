@@ -39,8 +39,8 @@
 - The report lists an unconfirmed carton where it was last known to be, and marks it.
 - If the input ends, the run ends at once, and a last line with no line ending is dropped. If output
   fails, or is blocked for one timeout, the run winds down as at a stop, but sends nothing more.
-- If standard error is blocked, the run pauses at its next log line. A signal that comes meanwhile
-  is acted on before any new move.
+- If standard error is blocked, the run pauses at its next log line. Signals and messages that come
+  meanwhile are acted on before any move is started, repeated or given up.
 - A line that can't be read is logged and skipped. A `done` for a move that isn't underway is
   ignored, and so is a carton report that skips a number.
 - A scanner that changes a carton's product or the batch's size, or reports a carton outside the

@@ -84,6 +84,8 @@ does its duties. They start from the plan and the messages as they were parsed.
   scanner that contradicts itself halts the run.
 
 **Commands and confirmations**
+- Before it starts, repeats or gives up a move, the coordinator reads until no input is waiting. If
+  the input never lets up, it acts after each MiB.
 - Each move that's recorded as underway has its command written once, unless output has failed. The
   only other things written are repeats and `seen`.
 - A move is repeated only when its timeout has passed, under its own number, and up to `--attempts`

@@ -11,6 +11,13 @@ import ./messages
 import ./plan { Plan }
 import ./retries { Patience }
 
+// How much input is read before acting, if it never lets up. Without a limit, a scanner that
+// repeats itself as fast as it can would never get the `seen` that quiets it.
+const max_backlog = 1024 * 1024
+
+// How far listening got.
+type Input = caught_up | flooded | ended
+
 type Link {
   plan: Plan,
   coordinator: Coordinator,
@@ -55,27 +62,67 @@ fn Link.run_to_end(edit self, signals: sockets.SignalQueue) -> Outcome {
   claim before Jobs.start(_, _) { not messages.parse returned some(:stop) }
   claim before Jobs.start(_, _) { not sockets.SignalQueue.next returned some(_) }
 
+  // Nothing is started, repeated or given up until the input that's waiting has been heard.
+  claim before Link.send_due(_, _) {
+    Link.listen.calls.size == Link.send_due.calls.size + 1
+      and last Link.listen returned :caught_up | :flooded
+  }
+
+  var wait = 0s
   loop {
     invariant if messages.parse returned some(:stop) { @coordinator.halt is not none }
     invariant if sockets.SignalQueue.next returned some(_) { @coordinator.halt is not none }
+    invariant Link.listen.calls.size == Link.send_due.calls.size
+
+    input = @listen(signals, wait)
 
     // A signal may have come while the last input was handled, since the log can hold that up.
     if signals.next(0s) is not none { @coordinator.halt_for(:stopped) }
 
     now = Clock.monotonic()
+    if input == :ended { return @coordinator.outcome(now) else @coordinator.abandon() }
     @send_due(now)
     if @coordinator.outcome(now) is some(outcome) { return outcome }
 
     wait = if @coordinator.next_wakeup(now) is some(time) { time - now } else { forever }
-    (input, signal) = tasks.race(() => Stdin.read(64 * 1024), () => signals.next(wait))
+  }
+}
+
+// Waits for input or a signal, and then handles input until no more is waiting.
+fn Link.listen(edit self, signals: sockets.SignalQueue, wait: Duration) -> Input {
+  claim if old @coordinator.halt is not none
+      or messages.parse returned some(:stop)
+      or sockets.SignalQueue.next returned some(_) {
+    @coordinator.halt is not none
+  }
+
+  claim match result {
+    :caught_up => last Stdin.read returned :timed_out | :canceled
+    :flooded => Stdin.read.calls.sum(call => size_of(call.result)) >= max_backlog
+    :ended => Stdin.read returned :closed | :failed(_) | :malformed
+  }
+
+  var bytes_read = 0
+  while bytes_read < max_backlog {
+    limit = if bytes_read == 0 { wait } else { 0s }
+    (input, signal) = tasks.race(() => Stdin.read(64 * 1024), () => signals.next(limit))
     if signal is not none { @coordinator.halt_for(:stopped) }
     match take input {
-      :ok(chunk) => @receive(chunk)
-      :timed_out | :canceled => {}
+      :ok(chunk) => {
+        bytes_read += chunk.size
+        @receive(chunk)
+      }
+      :timed_out | :canceled => return :caught_up
       // A last line with no ending is dropped, since "done 1" may be what's left of "done 12".
-      :closed | :failed(_) | :malformed => return @coordinator.abandon()
+      :closed | :failed(_) | :malformed => return :ended
     }
   }
+
+  :flooded
+}
+
+spec fn size_of(input: Stdin.read?) -> Int {
+  if input is some(:ok(chunk)) { chunk.size } else { 0 }
 }
 
 fn Link.receive(edit self, take chunk: List<u8>) {

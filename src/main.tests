@@ -252,3 +252,13 @@ test "all that has arrived is heard before anything is done, however many reads 
   blank_line = " ".repeat(64 * 1024) + "\n"
   expect transcript(bursts, blank_line) == transcript(bursts, "")
 }
+
+test "no move starts once the input has ended, since it could never be confirmed" with scenarios {
+  with_session((edit session) => {
+    session.start_picking()
+    session.process.type_text("carton 2 tea\ndone 2\n")
+    session.process.close_input()
+    expect session.output_after(1s) == "" and session.process.exit_code() == 3
+    expect session.process.stderr().starts_with("disconnected: ")
+  })
+}

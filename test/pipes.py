@@ -99,6 +99,14 @@ def equipment_that_stops_reading():
     expect_ending(process, 3, "infeed: 1 x (unconfirmed)\n")
 
 
+def input_that_never_lets_up():
+    process = start([2], 1, [["x"]], [], "--timeout", "200ms")
+    scanner = subprocess.Popen(["yes", "carton 1 x"], stdout=process.stdin)
+    assert process.stdout.read().count("feed 1 carton 1 lane 1\n") == 3
+    expect_ending(process, 3, "infeed: 1 x (unconfirmed)\n")
+    scanner.wait(60)
+
+
 def stall_the_log(last_words, meanwhile, *options):
     """During move 1, holds the coordinator up at a log line, which it reads with `last_words`."""
     process = start([2], 1, [["x"]], [], *options, log=subprocess.PIPE)
@@ -146,6 +154,7 @@ if __name__ == "__main__":
     large_batch()
     signal_during_a_move()
     equipment_that_stops_reading()
+    input_that_never_lets_up()
     stop_while_the_log_is_stalled(lambda process: process.send_signal(signal.SIGTERM))
     stop_while_the_log_is_stalled(lambda process: say(process, "stop\n"))
     confirmation_while_the_log_is_stalled()
