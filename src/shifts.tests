@@ -98,9 +98,11 @@ type Upset = stop_line | signal | end_of_input | silence(device: Text)
 
 const attempts = 100
 
-// Runs one batch, and returns the first word of the outcome.
-fn run_shift(setup: Setup, seed: u64, upset: Upset? = none, at_tick: Int = 0) -> Text {
-  var outcome = ""
+// The first word of a batch's outcome, and how many diversions the conveyor made.
+data Shift { outcome: Text, diversions: Int }
+
+fn run_shift(setup: Setup, seed: u64, upset: Upset? = none, at_tick: Int = 0) -> Shift {
+  var outcome = "", diversions = 0
   scenarios.run(program.main, autostart: false, files: [("plan", plan_file(setup).bytes)], () => {
     process = start_command("plan --timeout 500ms --attempts {attempts}")
     wait(plant.tick)  // The run begins once the plan has been read.
@@ -133,6 +135,7 @@ fn run_shift(setup: Setup, seed: u64, upset: Upset? = none, at_tick: Int = 0) ->
     if jobs_at_stop is some(jobs) { expect job_numbers(process.stdout()) == jobs }
     headline = process.stderr().lines().first_where(line => line.has(':')) else panic("a report")
     outcome = headline.cut(':').0
+    diversions = floor.diversions
     if outcome == "unconfirmed" {
       while not floor.working.is_empty() { _ = floor.advance() }
       check_report_in_doubt(floor, process.stderr())
@@ -149,13 +152,13 @@ fn run_shift(setup: Setup, seed: u64, upset: Upset? = none, at_tick: Int = 0) ->
     }
   })
 
-  outcome
+  Shift { outcome, diversions }
 }
 
 test "with a long enough loop, every batch is stacked" (seed: u64) with scenarios {
   var rng = random.new(seed)
   setup = Setup { ..random_setup(edit rng), loop_capacity: 15 }
-  expect run_shift(setup, seed) == "complete"
+  expect run_shift(setup, seed).outcome == "complete"
 }
 
 test "a long batch is stacked, though the scanner sees little of it at once" with scenarios {
@@ -172,13 +175,13 @@ test "a long batch is stacked, though the scanner sees little of it at once" wit
     loss_percent: 10,
   }
 
-  expect run_shift(setup, 1) == "complete"
+  expect run_shift(setup, 1).outcome == "complete"
 }
 
 test "a tight line only jams if it can't hold the batch" (seed: u64) with scenarios {
   var rng = random.new(seed)
   setup = random_setup(edit rng)
-  outcome = run_shift(setup, seed)
+  outcome = run_shift(setup, seed).outcome
   is_too_small = setup.lane_capacities.sum() + setup.loop_capacity <= setup.batch.size
   expect outcome == "complete" or (outcome == "jammed" and is_too_small)
 }
@@ -186,21 +189,35 @@ test "a tight line only jams if it can't hold the batch" (seed: u64) with scenar
 test "a stop at any moment leaves every carton accounted for" (seed: u64) with scenarios {
   var rng = random.new(seed)
   setup = Setup { ..random_setup(edit rng), loop_capacity: 15 }
-  outcome = run_shift(setup, seed, each(Upset.stop_line, :signal), at_tick: 1 + rng.below(80))
-  expect outcome == "stopped" or outcome == "complete"
+  shift = run_shift(setup, seed, each(Upset.stop_line, :signal), at_tick: 1 + rng.below(80))
+  expect shift.outcome is "stopped" | "complete"
 }
 
 test "input that ends at any moment leaves every carton accounted for" (seed: u64) with scenarios {
   var rng = random.new(seed)
   setup = Setup { ..random_setup(edit rng), loop_capacity: 15 }
-  outcome = run_shift(setup, seed, :end_of_input, at_tick: 1 + rng.below(80))
-  expect outcome is "unconfirmed" | "disconnected" | "complete"
+  shift = run_shift(setup, seed, :end_of_input, at_tick: 1 + rng.below(80))
+  expect shift.outcome is "unconfirmed" | "disconnected" | "complete"
 }
 
 test "a device that falls silent leaves only its own carton in doubt" (seed: u64) with scenarios {
   var rng = random.new(seed)
   setup = Setup { ..random_setup(edit rng), loop_capacity: 15 }
   devices: List<Text> = ["a", "b", "conveyor"]
-  outcome = run_shift(setup, seed, :silence(devices[rng.below(3)]), at_tick: 1 + rng.below(40))
-  expect outcome is "unconfirmed" | "complete"
+  shift = run_shift(setup, seed, :silence(devices[rng.below(3)]), at_tick: 1 + rng.below(40))
+  expect shift.outcome is "unconfirmed" | "complete"
+}
+
+test "a carton that comes early isn't called back only to be sent around again" with scenarios {
+  order = List.filled_by(20, index => "p{index}")
+  setup = Setup {
+    lane_capacities: [2],
+    loop_capacity: 3,
+    pallets: [[order], []],
+    batch: order[19..] + order[..19],
+    scanner_reach: 100,
+    loss_percent: 0,
+  }
+
+  expect run_shift(setup, 1) == Shift { outcome: "complete", diversions: 1 }
 }
