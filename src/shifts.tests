@@ -221,3 +221,17 @@ test "a carton that comes early isn't called back only to be sent around again" 
 
   expect run_shift(setup, 1) == Shift { outcome: "complete", diversions: 1 }
 }
+
+// Whatever the line and the timing, it can wait on the loop while the others go straight through.
+test "one carton that comes early costs at most one diversion" (seed: u64) with scenarios {
+  var rng = random.new(seed), orders: List<List<Text>> = [[], []]
+  var batch = List.filled_by(2 + rng.below(12), index => "p{index}")
+  for product in batch { orders[rng.below(2)].push(product) }
+  from = 1 + rng.below(batch.size - 1)
+  early = batch.remove(from)
+  batch.insert(rng.below(from), early)
+
+  pallets = orders.map(order => order.map(product => List.filled(1, product)))
+  shift = run_shift(Setup { ..random_setup(edit rng), pallets, batch }, seed)
+  expect shift.outcome == "complete" and shift.diversions <= 1
+}
