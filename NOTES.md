@@ -24,7 +24,9 @@
 - Among equally cheap diversions, a carton in a lane wins, then one on the loop, then one on the
   infeed, and then the lowest lane.
 - While a robot works, a carton is let into a lane only if a pallet still wants its product and
-  nothing in that lane is due later. So the infeed may wait though a lane has room.
+  nothing in that lane is due later. It comes from the loop only if the loop has the first product
+  that a robot lacks in the lanes, and from the infeed only if it's that product or the loop hasn't
+  got it. So a carton may wait though a lane has room.
 - The last free place in the lanes and the loop is kept, since nothing could circulate without it.
   It's only given to a needed carton that goes straight to a lane's front.
 - If no needed carton has been scanned and the batch hasn't ended, the cartons on the infeed are let

@@ -5,7 +5,7 @@ import ./endings {
 }
 import ./jam
 import ./jobs { Jobs }
-import ./lane_choice { is_wanted, lane_in_order }
+import ./lane_choice { is_next_to_enter, is_wanted, lane_in_order }
 import ./line { Line, Move, Source, lane_room, room_in }
 import ./plan { Robot }
 import ./routes { Route, can_follow, has_move, has_needed_in_front, is_along, is_next_on_a_pallet }
@@ -144,7 +144,7 @@ fn pick_for(jobs: Jobs, robot: Robot) -> Move? {
 fn feed_ahead(line: Line, source: Source) -> Move? {
   carton = try line.waiting(source).first()
   if source == :infeed and line.room_in_lanes() + line.recirculation.room() <= 1 { return none }
-  if not is_wanted(line, carton) { return none }
+  if not is_wanted(line, carton) or not is_next_to_enter(line, source, carton) { return none }
   Move { action: :feed(source), carton, lane: try lane_in_order(line, carton) }
 }
 

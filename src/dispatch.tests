@@ -73,9 +73,21 @@ test "a product is due at its next place in the order, and not at one that's bee
   expect fed_meanwhile("d", infeed: "c") is none
 }
 
-test "while a robot works, the loop goes before the infeed, but doesn't hold it up" {
+test "while a robot works, the loop goes before the infeed only if it has what the lanes lack" {
   expect fed_meanwhile("b", infeed: "c", recirculating: "c") == :feed(:recirculation)
-  expect fed_meanwhile("c", infeed: "c", recirculating: "b") == :feed(:infeed)
+  expect fed_meanwhile("b", infeed: "d", recirculating: "dc") == :feed(:recirculation)
+  expect fed_meanwhile("c", infeed: "c", recirculating: "b") is none
+  expect fed_meanwhile("b", infeed: "d", recirculating: "d") == :feed(:infeed)
+  expect fed_meanwhile("b", infeed: "c", recirculating: "b") == :feed(:infeed)
+}
+
+test "what one robot lacks is let in while the other works, from the loop or the infeed" {
+  plan = plan_of([1, 1], 3, "ac", "b")
+  var jobs = Jobs(line_of(plan, ["a"], recirculating: "b"))
+  expect start_all(edit jobs) == [(:pick(:a, 0), 0), (:feed(:recirculation), 1)]
+
+  jobs = Jobs(line_of(plan, ["a"], recirculating: "xc", infeed: "b"))
+  expect start_all(edit jobs) == [(:pick(:a, 0), 0), (:feed(:infeed), 1)]
 }
 
 test "a carton isn't called back before it has gone around the loop" {

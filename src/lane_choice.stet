@@ -1,7 +1,7 @@
-// Chooses a lane for a carton, so as not to bury it. This is a rule of thumb: it makes jams rarer,
-// and no rule depends on it.
-import ./line { Carton, Line, Pallet, Queue }
-import ./plan { Product }
+// Chooses when a carton is let in and to which lane, so as not to bury it or another. These are
+// rules of thumb: they make jams rarer, and nothing that's proved depends on them.
+import ./line { Carton, Line, Pallet, Queue, Source }
+import ./plan { Product, Robot }
 
 const never_due = Int.max_value()
 
@@ -22,6 +22,26 @@ fn last_due(line: Line, lane: Queue) -> Int {
 }
 
 pub fn is_wanted(line: Line, carton: Carton) -> Bool { due(line, carton) != never_due }
+
+// The product at which a robot would run out, if no more cartons entered the lanes.
+fn first_lacking(line: Line, robot: Robot) -> Product? {
+  pallet = line.pallet(robot)
+  var stock = line.lanes.flat_map(lane => lane.cartons.map(carton => carton.product))
+  for product in pallet.order[pallet.cartons.size..] {
+    _ = stock.swap_remove(stock.find(product) else return product)
+  }
+
+  none
+}
+
+// A carton that's let in ahead of what a robot lacks may be in its way, and have to go around. So
+// it waits, unless what's lacking has to come from behind it.
+pub fn is_next_to_enter(line: Line, source: Source, carton: Carton) -> Bool {
+  lacking = Robot.all.filter_map(robot => first_lacking(line, robot))
+  if lacking.has(carton.product) { return true }
+  is_on_loop = line.recirculation.cartons.any(other => lacking.has(other.product))
+  source == if is_on_loop { :recirculation } else { :infeed }
+}
 
 // A lane with room in which nothing is due later than this carton. It takes the closest fit, to
 // leave the other lanes for cartons that are due sooner.
