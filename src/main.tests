@@ -262,3 +262,10 @@ test "no move starts once the input has ended, since it could never be confirmed
     expect session.process.stderr().starts_with("disconnected: ")
   })
 }
+
+test "the report counts the cartons of the batch that haven't been scanned" with scenarios {
+  with_session((edit session) => {
+    _ = session.say("end 7\nstop\n")
+    expect session.process.stderr().ends_with("infeed: empty\nunscanned: 7\ndiversions: 0\n")
+  })
+}
