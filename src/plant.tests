@@ -13,6 +13,7 @@ pub data Setup {
   batch: List<Text>,
   scanner_reach: Int,  // how many cartons on the infeed the scanner can see
   loss_percent: Int,
+  knows_batch_size: Bool = false,  // before the scanner has seen the last carton
 }
 
 data Work { number: Int, device: Text, words: List<Text>, ends: Int }
@@ -29,6 +30,7 @@ pub type Plant {
   pub commands: Map<Int, Text> = Map(),
   pub diversions: Int = 0,
   pub seen: Int = 0,
+  pub is_end_delivered: Bool = false,
   pub silent_device: Text? = none,  // It goes on making moves, but confirms none.
   back_at: Map<Int, Int> = Map(),
   is_end_seen: Bool = false,
@@ -151,7 +153,7 @@ fn Plant.scan(edit self) {
   if @is_end_seen { return }
   visible = min(@fed + @setup.scanner_reach, @setup.batch.size)
   for index in @seen..visible { @send("carton {index + 1} {@setup.batch[index]}") }
-  if visible == @setup.batch.size { @send("end {visible}") }
+  if visible == @setup.batch.size or @setup.knows_batch_size { @send("end {@setup.batch.size}") }
 }
 
 // Where a carton really is, in the report's words.
@@ -171,5 +173,6 @@ pub fn Plant.advance(edit self) -> Text {
 
   arriving = @outbox.filter(((at, _)) => at <= now).map(((_, text)) => text)
   @outbox.retain(((at, _)) => at > now)
+  if arriving.any(text => text.starts_with("end ")) { @is_end_delivered = true }
   arriving.join("")
 }

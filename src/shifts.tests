@@ -22,6 +22,7 @@ fn random_setup(edit rng: random.Rng) -> Setup {
     batch,
     scanner_reach: [1, 3, 100][rng.below(3)],
     loss_percent: [0, 10, 30][rng.below(3)],
+    knows_batch_size: rng.below(2) == 0,
   }
 }
 
@@ -74,7 +75,7 @@ fn check_report_in_doubt(floor: Plant, report: Str) {
   var listed = List<Int>()
   for line in report.lines() {
     (label, some(cartons)) = line.cut_text(": ") else continue
-    if label == "unconfirmed" or label == "diversions" or cartons == "empty" { continue }
+    if label is "unconfirmed" | "unscanned" | "diversions" or cartons == "empty" { continue }
     for entry in cartons.split_text(", ") {
       number = entry.cut(' ').0
       carton = number.to_int() else panic("a carton's number")
@@ -86,6 +87,18 @@ fn check_report_in_doubt(floor: Plant, report: Str) {
 
   expect listed.sorted() == List.filled_by(listed.size, index => index + 1)
   expect listed.size >= max(floor.fed, floor.seen) and not in_doubt.is_empty()
+}
+
+// How many cartons a report lists, or counts as unscanned.
+fn cartons_in(report: Str) -> Int {
+  report.lines().sum(line => {
+    (label, some(cartons)) = line.cut_text(": ") else return 0
+    match label.cut(' ').0 {
+      "pallet" | "lane" | "loop" | "infeed" if cartons != "empty" => cartons.count(", ") + 1
+      "unscanned" => cartons.to_int() else panic("a count")
+      else => 0
+    }
+  })
 }
 
 fn job_numbers(output: Str) -> Set<Text> {
@@ -136,6 +149,7 @@ fn run_shift(setup: Setup, seed: u64, upset: Upset? = none, at_tick: Int = 0) ->
     headline = process.stderr().lines().first_where(line => line.has(':')) else panic("a report")
     outcome = headline.cut(':').0
     diversions = floor.diversions
+    if floor.is_end_delivered { expect cartons_in(process.stderr()) == setup.batch.size }
     if outcome == "unconfirmed" {
       while not floor.working.is_empty() { _ = floor.advance() }
       check_report_in_doubt(floor, process.stderr())
