@@ -22,8 +22,8 @@ pub type Coordinator {
   pub readonly jobs: Jobs,
   pub readonly halt: Halt? = none,
   pub readonly diversions: Int = 0,
+  pub readonly batch_size: Size? = none,
   retries: Retries,
-  batch_size: Size? = none,
   travel_time: Duration,
   // When each carton on the loop will have gone around it, in the loop's order.
   back_at: List<MonotonicTime> = [],

@@ -41,6 +41,10 @@ pub fn account(plan: Plan, run: Coordinator, outcome: Outcome) -> Text {
 
   lines.push("loop: {listing(jobs, jobs.line.recirculation.cartons)}")
   lines.push("infeed: {listing(jobs, jobs.line.infeed)}")
+  if run.batch_size is some(total) and total > jobs.line.scanned.size {
+    lines.push("unscanned: {total - jobs.line.scanned.size}")
+  }
+
   lines.push("diversions: {run.diversions}")
   lines.join("\n")
 }
