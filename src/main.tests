@@ -269,3 +269,13 @@ test "the report counts the cartons of the batch that haven't been scanned" with
     expect session.process.stderr().ends_with("infeed: empty\nunscanned: 7\ndiversions: 0\n")
   })
 }
+
+test "the log doesn't say that a command is repeated when it can't be sent" with scenarios {
+  with_session((edit session) => {
+    session.start_picking()
+    session.process.close_output()
+    expect session.process.wait_for_exit(1m) == 3
+    expect session.process.stderr().starts_with("can't write to the equipment: ")
+    expect not session.process.stderr().contains("asking again")
+  })
+}
