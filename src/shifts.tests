@@ -106,8 +106,19 @@ fn job_numbers(output: Str) -> Set<Text> {
   Set.of(commands.map(line => copy line.words().list()[1]))
 }
 
+// Each repeat that's logged was sent, and each that was sent is logged.
+fn check_log_of_repeats(output: Str, log: Str) {
+  var sent = Set<Text>(), repeats = List<Text>()
+  for line in output.lines().filter(line => not line.starts_with("seen")) {
+    job = line.words().list()[1]
+    if not sent.add(job) { repeats.push("move {job} isn't confirmed, so asking again") }
+  }
+
+  expect log.lines().filter(line => line.starts_with("move ")).join("\n") == repeats.join("\n")
+}
+
 // What may happen partway through a batch.
-type Upset = stop_line | signal | end_of_input | silence(device: Text)
+type Upset = stop_line | signal | end_of_input | closed_output | silence(device: Text)
 
 const attempts = 100
 
@@ -131,6 +142,7 @@ fn run_shift(setup: Setup, seed: u64, upset: Upset? = none, at_tick: Int = 0) ->
             process.close_input()
             expect process.wait_for_exit(plant.tick) is not none
           }
+          :closed_output => process.close_output()
           :silence(device) => floor.silent_device = device
         }
 
@@ -146,22 +158,27 @@ fn run_shift(setup: Setup, seed: u64, upset: Upset? = none, at_tick: Int = 0) ->
     }
 
     if jobs_at_stop is some(jobs) { expect job_numbers(process.stdout()) == jobs }
-    headline = process.stderr().lines().first_where(line => line.has(':')) else panic("a report")
-    outcome = headline.cut(':').0
+    check_log_of_repeats(process.stdout(), process.stderr())
+    report = process.stderr()
+      .lines()
+      .filter(line => not line.starts_with("move ") and not line.starts_with("can't write "))
+      .map(line => "{line}\n")
+      .join("")
+    outcome = report.cut(':').0
     diversions = floor.diversions
-    if floor.is_end_delivered { expect cartons_in(process.stderr()) == setup.batch.size }
+    if floor.is_end_delivered { expect cartons_in(report) == setup.batch.size }
     if outcome == "unconfirmed" {
       while not floor.working.is_empty() { _ = floor.advance() }
-      check_report_in_doubt(floor, process.stderr())
+      check_report_in_doubt(floor, report)
 
       // Only the silent device's move is given up, and only after all its attempts.
       if upset is some(:silence(device)) {
-        [command] = unconfirmed_commands(process.stderr()) else panic("a device has one move")
+        [command] = unconfirmed_commands(report) else panic("a device has one move")
         expect plant.device_of(command.words().map(word => copy word)) == device
         expect process.stdout().lines().count(line => line == command) == attempts
       }
     } else {
-      check_report(setup, floor, process.stderr())
+      check_report(setup, floor, report)
       expect (outcome == "complete") == (floor.next_on(0) is none and floor.next_on(1) is none)
     }
   })
@@ -211,6 +228,14 @@ test "input that ends at any moment leaves every carton accounted for" (seed: u6
   var rng = random.new(seed)
   setup = Setup { ..random_setup(edit rng), loop_capacity: 15 }
   shift = run_shift(setup, seed, :end_of_input, at_tick: 1 + rng.below(80))
+  expect shift.outcome is "unconfirmed" | "disconnected" | "complete"
+}
+
+test "output that fails at any moment leaves every carton accounted for" (seed: u64)
+    with scenarios {
+  var rng = random.new(seed)
+  setup = Setup { ..random_setup(edit rng), loop_capacity: 15 }
+  shift = run_shift(setup, seed, :closed_output, at_tick: 1 + rng.below(80))
   expect shift.outcome is "unconfirmed" | "disconnected" | "complete"
 }
 
