@@ -178,6 +178,8 @@ fn Link.send_due(edit self, now: MonotonicTime) {
       + messages.commands(@plan, started)
   )
 
+  if not @can_write { return }
+
   // This comes last, so that a stalled log can't put off a new move until after a stop.
   for job in repeated {
     Log.line("move {job.number} isn't confirmed, so asking again")
