@@ -147,7 +147,11 @@ fn run_shift(setup: Setup, seed: u64, upset: Upset? = none, at_tick: Int = 0) ->
         }
 
         wait(1ms)
-        if kind is not :silence(_) { jobs_at_stop = job_numbers(process.stdout()) }
+        if kind is :silence(_) { continue }
+        jobs_at_stop = job_numbers(process.stdout())
+
+        // A run with nothing underway is exiting, and wouldn't read the next tick's messages.
+        wait(plant.tick)
         continue
       }
 
