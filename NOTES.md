@@ -6,7 +6,22 @@
 - **Should a stopped run be resumed?** The spec doesn't ask for it. Every run starts with empty
   lanes, loop and pallets, and ends by saying where each carton is.
 - **Can the real equipment recognize a repeated command?** Retrying is only safe if it makes each
-  numbered move at most once. If it can't, run with `--attempts 1`.
+  numbered move at most once. If it can't, run with `--attempts 1`. And can it tell when a new run
+  begins? Numbers start at 1 each time, and no message says so. Equipment that remembered the last
+  run's would confirm moves that it hadn't made. A run id in each command would rule that out.
+- **Who should get a product that both robots need?** Robot a does, and that can end a batch as
+  jammed. With lanes `[2]`, a loop of 2, `x z` for a and `x y y y y` for b, the batch `x y y y y x z`
+  jams, but it's stacked if the pallets are swapped. Very long batches can jam the same way.
+  Looking ahead at the scanned cartons would avoid some of these, at the cost of a search.
+- **Should a silent scanner time out?** The run waits for it without a limit, since a gap between
+  cartons may be normal. A carton whose report can never be read, such as `carton 1 iced tea`, holds
+  up all those behind it, and only the log says why.
+- **Should a pick be repeated after the scanner has changed its carton's product?** It is, since
+  that's the only way to get a lost confirmation. But if it was the command that was lost, the
+  doubtful carton is then stacked. The report says `contradicted`, and doesn't name the carton.
+- **May log lines be dropped?** Until a blocked standard error is read, the run stands still, retries
+  included. Dropping lines would keep it going.
+- **How long can a message be?** There's no limit, so input with no line endings fills the memory.
 
 ## Rules that must always hold
 1. Each pallet gets exactly the products that I listed, in my order.

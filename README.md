@@ -68,7 +68,8 @@ A command that isn't confirmed within `--timeout` is sent again with the same mo
 `--attempts` sends in all. So the equipment has two duties:
 
 - **It makes each numbered move at most once in a run.** If the move has been made, it answers a
-  repeat with `done` again. If the move is in progress, it ignores the repeat.
+  repeat with `done` again. If the move is in progress, it ignores the repeat. Numbers start at 1 in
+  each run, so it has to forget those of the last one.
 - **The scanner repeats its reports** until a `seen` covers them.
 
 ## What's proved
@@ -85,8 +86,8 @@ does its duties. They start from the plan and the messages as they were parsed.
   scanner that contradicts itself halts the run.
 
 **Commands and confirmations**
-- Before it starts, repeats or gives up a move, the coordinator reads until no input is waiting. If
-  the input never lets up, it acts after each MiB.
+- Before it starts, repeats or gives up a move, the coordinator reads until a read comes back empty.
+  If the input never lets up, it acts after each MiB.
 - Each move that's recorded as underway has its command written once, unless output has failed. The
   only other things written are repeats and `seen`.
 - A move is repeated only when its timeout has passed, under its own number, and up to `--attempts`
@@ -122,15 +123,17 @@ that the line reader, which is given no limit, never finds a line too long.
 
 - Reading the plan and the options, splitting input into lines, and the text of each message,
   including what `seen` acknowledges.
-- That signals are noticed, that the loop sleeps for the right time, and that a carton gets its
-  travel time before it's recalled.
-- The final report and the exit code. Random batches are stopped, cut off or left with a silent
-  device at any moment, and the report is compared with where the cartons really are.
+- That signals and waiting input are noticed, that the loop sleeps for the right time, and that a
+  carton gets its travel time before it's recalled.
+- The log, the final report and the exit code. Random batches are stopped, cut off or left with a
+  silent device at any moment, and the report is compared with where the cartons really are.
 - That a run gets to its end. Random batches run against simulated equipment that loses, delays and
   repeats messages, and 10,000 cartons run over real pipes.
 - That both robots and the conveyor work at once.
 - The choice of lanes, which cartons are let in while a robot works, ties between diversions, and
   which lane is cleared when no needed carton has been scanned yet.
+- That in a batch of different products, one carton that comes early costs at most one diversion.
 
-Each jam is cleared with the fewest diversions. That needn't be the fewest over a whole batch, and on
-a tight line other early choices might have avoided a later `jammed`.
+Each jam is cleared with the fewest diversions. That needn't be the fewest over a whole batch. And
+when both pallets need a product, giving it to robot a can lead to a later `jammed` that giving it to
+b would have avoided.

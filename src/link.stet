@@ -15,7 +15,7 @@ import ./retries { Patience }
 // repeats itself as fast as it can would never get the `seen` that quiets it.
 const max_backlog = 1024 * 1024
 
-// How far listening got.
+// Why listening ended.
 type Input = caught_up | flooded | ended
 
 type Link {
@@ -76,7 +76,7 @@ fn Link.run_to_end(edit self, signals: sockets.SignalQueue) -> Outcome {
 
     input = @listen(signals, wait)
 
-    // A signal may have come while the last input was handled, since the log can hold that up.
+    // In a flood, listening ends by handling input, and a signal may have come meanwhile.
     if signals.next(0s) is not none { @coordinator.halt_for(:stopped) }
 
     now = Clock.monotonic()
