@@ -96,7 +96,9 @@ does its duties. They start from the plan and the messages as they were parsed.
   for a move that isn't underway changes nothing in the record.
 
 **Choosing moves**
-- A pick that can start comes before any other move: robot a's first, and from the lowest lane.
+- A pick that can start comes before any other move, and is from the lowest lane. If both robots can
+  pick, the one with more cartons left to stack chooses first, or robot a if they're level. So when
+  both are free and need the same carton, that one gets it.
 - A carton is diverted only when nothing is moving and no lane has a needed carton in front.
 - If any sequence of conveyor moves would free a scanned carton that's needed, the coordinator
   follows a route that diverts no more than that sequence. With no such route, it diverts only if
@@ -135,5 +137,6 @@ that the line reader, which is given no limit, never finds a line too long.
 - That in a batch of different products, one carton that comes early costs at most one diversion.
 
 Each jam is cleared with the fewest diversions. That needn't be the fewest over a whole batch. And
-when both pallets need a product, giving it to robot a can lead to a later `jammed` that giving it to
-b would have avoided.
+sharing a product doesn't look ahead, so it won't avoid every jam. Giving a carton to the robot with
+more left can lead to a later `jammed` that giving it to the other would have avoided, even in a
+batch that arrives in stacking order.

@@ -25,6 +25,19 @@ fn Run.after(edit self, time: Duration) -> List<Text> {
 
 fn Run.outcome(self) -> Outcome? { @coordinator.outcome(@now) }
 
+// Passes on these lines, and then confirms every move at once, until no more start.
+fn Run.work_through(edit self, lines: [Str]) {
+  var sent = @hear(lines)
+  while not sent.is_empty() {
+    confirmations = sent.map(command => "done {command.words().list()[1]}")
+    sent = @hear(confirmations.map(text => text[..]))
+  }
+}
+
+fn Run.stacked_by(self, robot: plan.Robot) -> List<Int> {
+  @coordinator.jobs.line.pallet(robot).cartons.map(carton => carton.number)
+}
+
 const pick_a = "pick 2 carton 1 lane 1 robot a layer 1 slot 1"
 const pick_b = "pick 4 carton 2 lane 2 robot b layer 1 slot 1"
 
@@ -86,6 +99,35 @@ test "a carton that's back but isn't needed is no reason to wake up" {
   expect run.hear(["done 1"]) == ["divert 2 carton 1 lane 1"]
   expect run.hear(["done 2"]) == ["feed 3 carton 2 lane 1"]
   expect run.after(3s).is_empty() and run.coordinator.next_wakeup(run.now) == run.now + 7s
+}
+
+test "a batch in stacking order doesn't jam because robot a took what b needed first" {
+  var run = Run(plan_of([2], 2, "xz", "xyyyy"))
+  run.work_through([
+    "carton 1 x", "carton 2 y", "carton 3 y", "carton 4 y", "carton 5 y", "carton 6 x",
+    "carton 7 z", "end 7",
+  ])
+  expect run.stacked_by(:a) == [6, 7] and run.stacked_by(:b) == [1, 2, 3, 4, 5]
+  expect run.outcome() == :ended(:complete) and run.coordinator.diversions == 0
+}
+
+test "robots that are level leave the first choice to robot a" {
+  var run = Run(plan_of([2], 2, "xz", "xy"))
+  run.work_through(["carton 1 x", "carton 2 z", "carton 3 x", "carton 4 y", "end 4"])
+  expect run.stacked_by(:a) == [1, 2] and run.stacked_by(:b) == [3, 4]
+}
+
+test "what's left to stack decides who gets a carton, and not the size of the pallet" {
+  var run = Run(plan_of([2], 2, "pppx", "xy"))
+  run.work_through(["carton 1 p", "carton 2 p", "carton 3 p"])
+  run.work_through(["carton 4 x"])
+  expect run.stacked_by(:a) == [1, 2, 3] and run.stacked_by(:b) == [4]
+}
+
+test "sharing doesn't look ahead, so a batch in stacking order can still jam" {
+  var run = Run(plan_of([1], 1, "xzzz", "xyy"))
+  run.work_through(["carton 1 x", "carton 2 y", "carton 3 y", "carton 4 x"])
+  expect run.stacked_by(:a) == [1] and run.outcome() == :ended(:jammed)
 }
 
 test "the scanner's reports count once each, and only in order" {

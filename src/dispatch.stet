@@ -7,7 +7,7 @@ import ./jam
 import ./jobs { Jobs }
 import ./lane_choice { is_next_to_enter, is_wanted, lane_in_order }
 import ./line { Line, Move, Source, lane_room, room_in }
-import ./plan { Robot }
+import ./plan { Robot, listed_products }
 import ./routes { Route, can_follow, has_move, has_needed_in_front, is_along, is_next_on_a_pallet }
 
 pub type Decision = start(Move) | wait | end(Ending)
@@ -49,6 +49,17 @@ pub spec fn is_harmless(line: Line, move: Move) -> Bool {
   }
 }
 
+// How many of the cartons that the operator listed for a robot aren't on its pallet yet.
+spec fn left_to_stack(line: Line, robot: Robot) -> Int {
+  stacked = if robot == :a { line.pallet_a.cartons.size } else { line.pallet_b.cartons.size }
+  listed_products(line.plan, robot).size - stacked
+}
+
+spec fn goes_before(line: Line, robot: Robot, other: Robot) -> Bool {
+  lead = left_to_stack(line, robot) - left_to_stack(line, other)
+  lead > 0 or (lead == 0 and robot == :a)
+}
+
 pub fn decide(jobs: Jobs, conditions: Conditions) -> Decision {
   claim if result is :start(move) { jobs.can_start(move) }
   claim if result is :end(ending) {
@@ -84,12 +95,27 @@ pub fn decide(jobs: Jobs, conditions: Conditions) -> Decision {
     conditions.are_more_coming or result is :end(_)
   }
 
-  // A pick that can start comes before any other move: robot a's first, from the lowest lane.
+  // A pick that can start comes before any other move, and is from the lowest lane. The robot with
+  // more left to stack goes first, or robot a if they're level.
   claim every pick: Move {
     if pick.action is :pick(robot, _) and jobs.can_start(pick) {
       result is :start(move)
         and move.action is :pick(chosen, _)
-        and if chosen == robot { move.lane <= pick.lane } else { chosen == :a }
+        and if chosen == robot {
+          move.lane <= pick.lane
+        } else {
+          goes_before(jobs.line, chosen, robot)
+        }
+    }
+  }
+
+  // A robot never takes a carton that the other is free to stack, if the other has more to do.
+  claim if result is :start(move) and move.action is :pick(chosen, _) {
+    every other: Robot {
+      if not jobs.is_busy(:robot(other))
+          and jobs.line.pallet(other).needed() == move.carton.product {
+        left_to_stack(jobs.line, other) <= left_to_stack(jobs.line, chosen)
+      }
     }
   }
 
@@ -109,8 +135,15 @@ pub fn decide(jobs: Jobs, conditions: Conditions) -> Decision {
   :start(feed_ahead(jobs.line, :infeed) else return :wait)
 }
 
-// Robot a chooses first, and each takes from the lowest lane that it can.
-fn next_pick(jobs: Jobs) -> Move? { pick_for(jobs, :a) else pick_for(jobs, :b) }
+// The robot with more left to stack chooses first, so that neither runs ahead while the other's
+// cartons fill the line. A busy robot has no pick, so it never holds up the other.
+fn next_pick(jobs: Jobs) -> Move? {
+  if jobs.line.pallet_b.left() > jobs.line.pallet_a.left() {
+    pick_for(jobs, :b) else pick_for(jobs, :a)
+  } else {
+    pick_for(jobs, :a) else pick_for(jobs, :b)
+  }
+}
 
 fn pick_for(jobs: Jobs, robot: Robot) -> Move? {
   claim if result is some(move) {

@@ -21,9 +21,32 @@ test "both robots and the conveyor work at once" {
   expect start_all(edit jobs) == [(:pick(:a, 0), 1), (:pick(:b, 0), 0), (:feed(:infeed), 0)]
 }
 
-test "robot a gets a carton that both need" {
+test "robot a gets a carton that both need, if they're level" {
   var jobs = Jobs(line_of(plan_of([2], 2, "x", "x"), ["xx"]))
   expect start_all(edit jobs) == [(:pick(:a, 0), 0)]
+}
+
+test "a carton that both need goes to the robot with more cartons left, in however many layers" {
+  var jobs = Jobs(line_of(plan_of([2], 2, "x/z", "xyy"), ["x"]))
+  expect start_all(edit jobs) == [(:pick(:b, 0), 0)]
+
+  jobs = Jobs(line_of(plan_of([2], 2, "xyy", "x/z"), ["x"]))
+  expect start_all(edit jobs) == [(:pick(:a, 0), 0)]
+}
+
+test "the robot with more left chooses its lane first" {
+  var jobs = Jobs(line_of(plan_of([1, 1, 1], 2, "x", "xy"), ["z", "x", "x"]))
+  expect start_all(edit jobs) == [(:pick(:b, 0), 1), (:pick(:a, 0), 2)]
+}
+
+test "a free robot doesn't wait for a busy one that has more left" {
+  var jobs = Jobs(line_of(plan_of([1, 1], 2, "x", "yxxx"), ["y", "x"]))
+  _ = jobs.start(move_of(jobs.line, :pick(:b, 0), 0))
+  expect start_all(edit jobs) == [(:pick(:a, 0), 1)]
+
+  jobs = Jobs(line_of(plan_of([1, 1], 2, "yxxx", "x"), ["y", "x"]))
+  _ = jobs.start(move_of(jobs.line, :pick(:a, 0), 0))
+  expect start_all(edit jobs) == [(:pick(:b, 0), 1)]
 }
 
 test "a robot takes from the lowest lane that the other hasn't been sent to" {

@@ -65,6 +65,9 @@ pub fn Queue.room(self) -> Int { @capacity - @cartons.size }
 // The product that goes on next, or none if the pallet is complete.
 pub fn Pallet.needed(self) -> Product? { @order.get(@cartons.size) }
 
+// How many cartons are still to be stacked.
+pub fn Pallet.left(self) -> Int { @order.size - @cartons.size }
+
 pub fn Line.new(plan: Plan) -> Line {
   claim result.plan == plan and result.scanned.is_empty()
 
