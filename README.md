@@ -35,7 +35,11 @@ A product is one word, and any carton of that product will do.
 To stop, send the line `stop`, or SIGINT, SIGTERM or SIGHUP. No new move starts, and those underway
 are seen through, so keep the bridge running until the coordinator exits. However a run ends,
 standard error gets the outcome and the place of every scanned carton. If the batch's size is known,
-it also says how many cartons are still unscanned.
+it also says how many cartons are still unscanned. If the scanner contradicted itself, it says what
+disagreed:
+
+    contradicted: the scanner's reports disagree
+      carton 1 was tea, then bleach
 
 | Exit code | Outcome |
 |-|-|

@@ -16,6 +16,12 @@ pub type Halt =
   | disconnected  // The equipment can't be reached.
   | contradicted  // The scanner's reports disagree, so a carton may not be what it's taken for.
 
+// A report from the scanner that doesn't fit the record. `was` is what's on record.
+pub type Disagreement =
+  | product(carton: Size, was: Product, then: Product)
+  | batch_size(was: Size, then: Size)
+  | outside_batch(carton: Size)
+
 pub type Outcome = ended(Ending) | halted(Halt) | unconfirmed
 
 pub type Coordinator {
@@ -23,6 +29,8 @@ pub type Coordinator {
   pub readonly halt: Halt? = none,
   pub readonly diversions: Int = 0,
   pub readonly batch_size: Size? = none,
+  // In the order that they were first heard.
+  pub readonly disagreements: Set<Disagreement> = Set(),
   retries: Retries,
   travel_time: Duration,
   // When each carton on the loop will have gone around it, in the loop's order.
@@ -47,6 +55,9 @@ pub type Coordinator {
   claim @back_at.size == @jobs.line.recirculation.cartons.size
 
   claim if @batch_size is some(total) { @jobs.line.scanned.size <= total }
+
+  // A contradicted run can always say why, and no other run has a disagreement to hide.
+  claim (@halt == :contradicted) == not @disagreements.is_empty()
 
 pub fn Coordinator.new(plan: Plan, patience: Patience) -> Coordinator {
   claim result.jobs.line.plan == plan and result.jobs.line.scanned.is_empty()
@@ -73,12 +84,30 @@ spec fn is_contradiction(run: Coordinator, message: Message) -> Bool {
   }
 }
 
+// What the operator is told of a message, if it's a contradiction.
+spec fn disagreement_in(run: Coordinator, message: Message) -> Disagreement? {
+  scanned = run.jobs.line.scanned
+  match message {
+    :carton(number, product) => if 1 <= number <= scanned.size {
+      :product(number, scanned[number - 1].product, product)
+    } else {
+      :outside_batch(number)
+    }
+    :end(total) => if run.batch_size is some(size) {
+      :batch_size(size, total)
+    } else {
+      :outside_batch(scanned.size)
+    }
+    :done(_) | :stop => none
+  }
+}
+
 pub fn Coordinator.receive(edit self, message: Message, now: MonotonicTime) {
   // Nothing that the equipment says starts a move or lifts a halt.
   claim @jobs.started == old @jobs.started
   claim if message is :stop or old @halt is not none { @halt is not none }
 
-  // Only a stop or a contradiction halts a run, and a contradiction changes nothing else.
+  // Only a stop or a contradiction halts a run, and a contradiction leaves the record as it was.
   spec is_refused = is_contradiction(old self, message)
   claim if is_refused {
     @halt == :contradicted
@@ -86,6 +115,16 @@ pub fn Coordinator.receive(edit self, message: Message, now: MonotonicTime) {
     @halt == :stopped
   } else {
     @halt == old @halt
+  }
+
+  // Every contradiction is noted, even in a run that's winding down. A new one goes last, and
+  // nothing else is added, dropped or reordered.
+  spec noted = (old @disagreements).keys()
+  claim if is_refused {
+    disagreement_in(old self, message) is some(heard)
+      and @disagreements.keys() == if noted.has(heard) { noted } else { noted + [heard] }
+  } else {
+    @disagreements.keys() == noted
   }
 
   claim @batch_size
@@ -113,29 +152,40 @@ pub fn Coordinator.receive(edit self, message: Message, now: MonotonicTime) {
   }
 }
 
-// The first reason stands, except that the operator always has to hear of a contradiction.
+// The first reason stands.
 pub fn Coordinator.halt_for(edit self, reason: Halt) {
+  proved require reason != :contradicted
   claim @halt is not none and @jobs == old @jobs
-  claim @halt == if reason == :contradicted { reason } else { old @halt else reason }
+  claim @halt == (old @halt else reason)
 
-  if @halt is none or reason == :contradicted { @halt = reason }
+  if @halt is none { @halt = reason }
+}
+
+// The operator always has to hear of a contradiction, so it replaces any other reason to halt.
+fn Coordinator.halt_over(edit self, take disagreement: Disagreement) {
+  @disagreements.put(disagreement)
+  @halt = :contradicted
 }
 
 // A report that skips a number is dropped, since an earlier one was lost. The scanner repeats both.
 fn Coordinator.record_carton(edit self, number: Size, product: Product) {
   scanned = @jobs.line.scanned.size
   if number == 0 or (@batch_size is some(total) and number > total) {
-    @halt_for(:contradicted)
+    @halt_over(:outside_batch(number))
   } else if number <= scanned {
-    if @jobs.line.scanned[number - 1].product != product { @halt_for(:contradicted) }
+    was = @jobs.line.scanned[number - 1].product
+    if was != product { @halt_over(:product(number, was, product)) }
   } else if number == scanned + 1 {
     @jobs.scan(product)
   }
 }
 
 fn Coordinator.record_end(edit self, total: Size) {
-  if total < @jobs.line.scanned.size or (@batch_size is some(earlier) and earlier != total) {
-    @halt_for(:contradicted)
+  scanned = @jobs.line.scanned.size
+  if @batch_size is some(was) {
+    if was != total { @halt_over(:batch_size(was, total)) }
+  } else if total < scanned {
+    @halt_over(:outside_batch(scanned))
   } else {
     @batch_size = total
   }

@@ -166,6 +166,95 @@ test "an unconfirmed move doesn't hide that the scanner contradicted itself" wit
   })
 }
 
+const three_carton_plan = `
+  {
+    "lanes": [2, 2],
+    "recirculation": {"capacity": 3, "travel_ms": 0},
+    "pallets": {"a": [["tea", "eggs"]], "b": [["cola"]]}
+  }
+  `
+
+// The report of a run that's contradicted before it sends anything.
+fn contradicted_report(input: Str) -> Text {
+  var report = ""
+  scenarios.run(main, autostart: false, files: [("plan", three_carton_plan.bytes)], () => {
+    result = run_command("plan", input: input)
+    expect result.exit_code == 3 and result.stdout == ""
+    report = result.stderr
+  })
+
+  report
+}
+
+const contradicted = "contradicted: the scanner's reports disagree"
+
+// The indented lines between that report's headline and its first pallet.
+fn disagreements(input: Str) -> List<Text> {
+  lines = contradicted_report(input).cut_text("\npallet a").0.lines()
+  expect lines[0] == contradicted
+  lines[1..].map(line => copy (line.strip_prefix("  ") else panic("it's indented")))
+}
+
+test "the report says what the scanner disagreed about" with scenarios {
+  expect disagreements("carton 1 tea\ncarton 2 eggs\ncarton 1 bleach\n")
+    == ["carton 1 was tea, then bleach"]
+  expect disagreements("carton 1 tea\nend 3\nend 4\nend 3\nend 4\n") == ["batch size was 3, then 4"]
+  expect disagreements("end 1\ncarton 1 tea\ncarton 5 eggs\ncarton 0 cola\n")
+    == ["carton 5 is outside the batch", "carton 0 is outside the batch"]
+  expect disagreements("carton 1 tea\ncarton 2 eggs\ncarton 3 cola\nend 1\n")
+    == ["carton 3 is outside the batch"]
+}
+
+test "each disagreement is given once, in the order first heard, even after a stop" with scenarios {
+  before = "carton 1 tea\ncarton 2 eggs\nend 3\nstop\n"
+  expect disagreements(
+    before + "carton 2 cola\nend 1\ncarton 1 eggs\ncarton 2 cola\ncarton 2 tea\n"
+  )
+    == [
+      "carton 2 was eggs, then cola",
+      "batch size was 3, then 1",
+      "carton 1 was tea, then eggs",
+      "carton 2 was eggs, then tea",
+    ]
+}
+
+test "an end that was refused isn't the size on record" with scenarios {
+  expect disagreements(
+    "carton 1 tea\ncarton 2 eggs\nend 1\nend 0\ncarton 3 cola\nend 1\nend 3\nend 1\n"
+  )
+    == [
+      "carton 2 is outside the batch",
+      "carton 3 is outside the batch",
+      "batch size was 3, then 1",
+    ]
+}
+
+test "disagreements follow any unconfirmed moves, and include those heard while waiting for them"
+    with scenarios {
+  with_session((edit session) => {
+    session.start_picking()
+    _ = session.say("carton 1 bleach\n")
+    expect session.output_after(10s) == "pick 2 carton 1 lane 1 robot a layer 1 slot 1\n"
+    _ = session.say("carton 0 tea\n")
+    expect session.process.wait_for_exit(1m) == 3
+    expect session.process.stderr() == """
+      move 2 isn't confirmed, so asking again
+      unconfirmed: check by hand whether these moves were made
+        pick 2 carton 1 lane 1 robot a layer 1 slot 1
+      contradicted: the scanner's reports disagree
+        carton 1 was cola, then bleach
+        carton 0 is outside the batch
+      pallet a (needs cola): empty
+      pallet b (needs tea): empty
+      lane 1: 1 cola (unconfirmed)
+      loop: empty
+      infeed: empty
+      diversions: 0
+
+      """
+  })
+}
+
 test "the report names every move that's in doubt, and marks just those cartons" with scenarios {
   with_session((edit session) => {
     session.start_picking()

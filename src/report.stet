@@ -1,5 +1,5 @@
 // The operator's account of a finished run: how it ended, and where every carton is.
-import ./coordinator { Coordinator, Outcome }
+import ./coordinator { Coordinator, Disagreement, Outcome }
 import ./jobs { Jobs }
 import ./line { Carton }
 import ./messages
@@ -34,6 +34,7 @@ pub fn account(plan: Plan, run: Coordinator, outcome: Outcome) -> Text {
     lines.push(headline(:halted(:contradicted)))
   }
 
+  for disagreement in run.disagreements { lines.push("  {disagreement_line(disagreement)}") }
   for robot in Robot.all { lines.push(pallet_line(jobs, robot)) }
   for index, lane in jobs.line.lanes {
     lines.push("lane {index + 1}: {listing(jobs, lane.cartons)}")
@@ -47,6 +48,14 @@ pub fn account(plan: Plan, run: Coordinator, outcome: Outcome) -> Text {
 
   lines.push("diversions: {run.diversions}")
   lines.join("\n")
+}
+
+fn disagreement_line(disagreement: Disagreement) -> Text {
+  match disagreement {
+    :product(carton, was, then) => "carton {carton} was {was}, then {then}"
+    :batch_size(was, then) => "batch size was {was}, then {then}"
+    :outside_batch(carton) => "carton {carton} is outside the batch"
+  }
 }
 
 fn pallet_line(jobs: Jobs, robot: Robot) -> Text {
