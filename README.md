@@ -36,10 +36,11 @@ To stop, send the line `stop`, or SIGINT, SIGTERM or SIGHUP. No new move starts,
 are seen through, so keep the bridge running until the coordinator exits. However a run ends,
 standard error gets the outcome and the place of every scanned carton. If the batch's size is known,
 it also says how many cartons are still unscanned. If the scanner contradicted itself, it says what
-disagreed:
+disagreed, and marks each carton whose product was changed:
 
     contradicted: the scanner's reports disagree
       carton 1 was tea, then bleach
+    pallet a (needs eggs): 1 tea (doubtful)
 
 | Exit code | Outcome |
 |-|-|

@@ -206,6 +206,22 @@ fn Coordinator.record_done(edit self, number: Int, now: MonotonicTime) {
 
 pub fn Coordinator.has_whole_batch(self) -> Bool { @batch_size == @jobs.line.scanned.size }
 
+// The numbers of the cartons whose product the scanner has changed.
+pub fn Coordinator.doubtful_cartons(self) -> Set<Size> {
+  claim every number: Size {
+    result.has(number) == any disagreement in @disagreements {
+      disagreement is :product(carton, _, _) and carton == number
+    }
+  }
+
+  var doubtful = Set<Size>()
+  for disagreement in @disagreements {
+    if disagreement is :product(carton, _, _) { doubtful.add(carton) }
+  }
+
+  doubtful
+}
+
 // Returns the jobs whose commands have to be sent again.
 pub fn Coordinator.repeat_overdue(edit self, now: MonotonicTime) -> List<Job> {
   // A timeout only ever repeats a job as it was, under the same number.

@@ -246,10 +246,41 @@ test "disagreements follow any unconfirmed moves, and include those heard while 
         carton 0 is outside the batch
       pallet a (needs cola): empty
       pallet b (needs tea): empty
-      lane 1: 1 cola (unconfirmed)
+      lane 1: 1 cola (unconfirmed) (doubtful)
       loop: empty
       infeed: empty
       diversions: 0
+
+      """
+  })
+}
+
+test "only a carton whose product was changed is doubtful, even if it's changed back"
+    with scenarios {
+  scans = "carton 1 tea\ncarton 2 eggs\ncarton 3 cola\n"
+  expect contradicted_report(scans + "carton 2 bleach\ncarton 2 eggs\ncarton 1 tea\n")
+    .contains("infeed: 1 tea, 2 eggs (doubtful), 3 cola\n")
+  expect contradicted_report(scans + "end 1\n").contains("infeed: 1 tea, 2 eggs, 3 cola\n")
+}
+
+test "a doubtful carton is marked on a pallet, in a lane and on the loop" with scenarios {
+  with_session((edit session) => {
+    _ = session.say("carton 1 soap\ncarton 2 cola\ncarton 3 tea\ncarton 4 soap\n")
+    for job in 1..=3 { _ = session.say("done {job}\n") }
+    _ = session.say("carton 2 bleach\ncarton 1 bleach\n")
+    _ = session.say("done 4\ndone 5\ncarton 3 bleach\n")
+    expect session.process.exit_code() == 3
+    expect session.process.stderr() == """
+      contradicted: the scanner's reports disagree
+        carton 2 was cola, then bleach
+        carton 1 was soap, then bleach
+        carton 3 was tea, then bleach
+      pallet a (complete): 2 cola (doubtful)
+      pallet b (needs tea): empty
+      lane 1: 3 tea (doubtful)
+      loop: 1 soap (doubtful)
+      infeed: 4 soap
+      diversions: 1
 
       """
   })

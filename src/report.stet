@@ -35,13 +35,15 @@ pub fn account(plan: Plan, run: Coordinator, outcome: Outcome) -> Text {
   }
 
   for disagreement in run.disagreements { lines.push("  {disagreement_line(disagreement)}") }
-  for robot in Robot.all { lines.push(pallet_line(jobs, robot)) }
+
+  doubtful = run.doubtful_cartons()
+  for robot in Robot.all { lines.push(pallet_line(jobs, doubtful, robot)) }
   for index, lane in jobs.line.lanes {
-    lines.push("lane {index + 1}: {listing(jobs, lane.cartons)}")
+    lines.push("lane {index + 1}: {listing(jobs, doubtful, lane.cartons)}")
   }
 
-  lines.push("loop: {listing(jobs, jobs.line.recirculation.cartons)}")
-  lines.push("infeed: {listing(jobs, jobs.line.infeed)}")
+  lines.push("loop: {listing(jobs, doubtful, jobs.line.recirculation.cartons)}")
+  lines.push("infeed: {listing(jobs, doubtful, jobs.line.infeed)}")
   if run.batch_size is some(total) and total > jobs.line.scanned.size {
     lines.push("unscanned: {total - jobs.line.scanned.size}")
   }
@@ -58,19 +60,21 @@ fn disagreement_line(disagreement: Disagreement) -> Text {
   }
 }
 
-fn pallet_line(jobs: Jobs, robot: Robot) -> Text {
+fn pallet_line(jobs: Jobs, doubtful: Set<Size>, robot: Robot) -> Text {
   pallet = jobs.line.pallet(robot)
   progress = if pallet.needed() is some(product) { "needs {product}" } else { "complete" }
-  "pallet {robot.name} ({progress}): {listing(jobs, pallet.cartons)}"
+  "pallet {robot.name} ({progress}): {listing(jobs, doubtful, pallet.cartons)}"
 }
 
-fn listing(jobs: Jobs, cartons: [Carton]) -> Text {
+fn listing(jobs: Jobs, doubtful: Set<Size>, cartons: [Carton]) -> Text {
   if cartons.is_empty() { return "empty" }
-  cartons.map(carton => describe(jobs, carton)).join(", ")
+  cartons.map(carton => describe(jobs, doubtful, carton)).join(", ")
 }
 
 // A carton whose move is unconfirmed is listed where it was last known to be.
-fn describe(jobs: Jobs, carton: Carton) -> Text {
-  is_in_doubt = jobs.underway.any(job => job.move.carton == carton)
-  "{carton.number} {carton.product}" + if is_in_doubt { " (unconfirmed)" } else { "" }
+fn describe(jobs: Jobs, doubtful: Set<Size>, carton: Carton) -> Text {
+  var text = "{carton.number} {carton.product}"
+  if jobs.underway.any(job => job.move.carton == carton) { text.add(" (unconfirmed)") }
+  if doubtful.has(carton.number) { text.add(" (doubtful)") }
+  text
 }
