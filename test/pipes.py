@@ -79,6 +79,21 @@ def large_batch(size=10_000, lane_count=12, lane_capacity=8, loop_capacity=1000)
         expect_ending(process, 0, f"pallet {robot} (complete): {listing}\n")
 
 
+def scanner_that_changes_every_carton(size=100_000):
+    """The feed of carton 1 keeps the run open while each carton is changed, and that's repeated."""
+    process = start([2], 1, [["x"]], [])
+    say(process, "carton 1 x\n")
+    assert process.stdout.readline() == "seen 1\n"
+    assert process.stdout.readline() == "feed 1 carton 1 lane 1\n"
+    numbers = range(1, size + 1)
+    process.communicate("".join(f"carton {n} {p}\n" for p in "xyy" for n in numbers) + "done 1\n")
+
+    changes = "".join(f"  carton {n} was x, then y\n" for n in numbers)
+    expect_ending(process, 3, f"contradicted: the scanner's reports disagree\n{changes}pallet a ")
+    infeed = ", ".join(f"{n} x (doubtful)" for n in numbers[1:])
+    expect_ending(process, 3, f"lane 1: 1 x (doubtful)\nloop: empty\ninfeed: {infeed}\n")
+
+
 def signal_during_a_move():
     process = start([2], 1, [["x"]], [], "--timeout", "200ms", "--attempts", "1000")
     say(process, "carton 1 x\n")
@@ -152,6 +167,7 @@ def commands_are_sent_before_they_are_logged():
 if __name__ == "__main__":
     signal.alarm(120)  # A read of a line that never comes fails the script.
     large_batch()
+    scanner_that_changes_every_carton()
     signal_during_a_move()
     equipment_that_stops_reading()
     input_that_never_lets_up()
