@@ -88,7 +88,10 @@ does its duties. They start from the plan and the messages as they were parsed.
   worked out for a pick are the plan's for that position.
 - Every scanned carton is in exactly one place. No two moves underway have the same carton.
 - The record changes only when the next carton is scanned, or a move starts or is confirmed. A
-  scanner that contradicts itself halts the run.
+  scanner that contradicts what's on record halts the run.
+- Each different disagreement is kept once, in the order first heard, even while the run winds down.
+  A run is halted as `contradicted` just when it has one. The cartons that count as doubtful are
+  exactly those whose product was changed. Printing all that in the report is only tested.
 
 **Commands and confirmations**
 - Before it starts, repeats or gives up a move, the coordinator reads until a read comes back empty.
@@ -133,7 +136,8 @@ that the line reader, which is given no limit, never finds a line too long.
 - That signals and waiting input are noticed, that the loop sleeps for the right time, and that a
   carton gets its travel time before it's recalled.
 - The log, the final report and the exit code. Random batches are stopped, cut off or left with a
-  silent device at any moment, and the report is compared with where the cartons really are.
+  silent device at any moment, and the report is compared with where the cartons really are. Its
+  disagreements and `(doubtful)` marks are compared with a model, on random scanner reports.
 - That a run gets to its end. Random batches run against simulated equipment that loses, delays and
   repeats messages, and 10,000 cartons run over real pipes.
 - That both robots and the conveyor work at once.

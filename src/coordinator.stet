@@ -267,12 +267,23 @@ pub fn Coordinator.start_moves(edit self, now: MonotonicTime) -> List<Job> {
     if job.move.action == :feed(:recirculation) { @back_at.first() is some(time) and time <= now }
   }
 
+  // The first decision is carried out first, so the robot that chooses first gets its carton.
+  claim if not (old self).is_winding_down() and (old self).decide(now) is :start(move) {
+    result.first() is some(job) and job.move == move
+  }
+
   // Nothing that could start is held back.
   claim @is_winding_down() or @decide(now) is not :start(_)
 
   var started = List<Job>()
   if @is_winding_down() { return started }
   while @decide(now) is :start(move) {
+    invariant if started.first() is some(first) {
+      (old self).decide(now) == :start(first.move)
+    } else {
+      identical(self, old self)
+    }
+
     // At a standstill the first move takes the conveyor, so it's the only one.
     invariant if is_at_standstill(old @jobs) { started.is_empty() or @jobs.is_busy(:conveyor) }
     invariant if is_at_standstill(old @jobs) and jam.best_diversion(old @jobs.line) is some(best) {
