@@ -1,12 +1,16 @@
 # Notes
 
 ## Open questions
-None.
+- How should I get past a doubtful carton that's already on a pallet? It can't be lifted, so its
+  disagreement stays, and every resume ends `contradicted`. For now that line is cleared by hand.
+- Should `unsaved` replace only `stopped`? Everything that a report lists is meant to be saved, so
+  for now it also replaces `complete`, `jammed`, `short` and `disconnected`.
 
 ## Rules that must always hold
 1. Each pallet gets exactly the products that I listed, in my order.
 2. No lane, and not the loop, ever holds more cartons than it has room for.
-3. Every carton is in exactly one place, and the two robots are never sent for the same one.
+3. Every scanned carton is in exactly one place or lifted, and a lifted carton is never moved. The
+   two robots are never sent for the same one.
 4. A confirmation that's lost, late or repeated never gets a carton moved or placed twice.
 5. Cartons go around again only when neither robot can proceed, and then as few as will free a
    needed carton. If no diversion can, I'm told.
@@ -14,10 +18,15 @@ None.
 7. When both robots are free and need the same carton, it goes to the one with more left to stack,
    or to robot a if they're level.
 8. A `contradicted` report names everything that the scanner disagreed about, and marks exactly the
-   cartons whose product is in doubt.
+   cartons whose product is in doubt. Only `--lift` and `--more` drop a disagreement.
+9. However and whenever a run with `--state` ends, resuming it loses no acknowledged carton, makes
+   no move twice, and never gives a move's number to a different move.
+10. No command or `seen` goes out until what it rests on is saved. All that the final report lists
+    is saved too, unless it says `unsaved`.
+11. A refused start sends nothing, and leaves the state file as it was.
 
 ## Other rules
-- A run starts with empty lanes, loop and pallets. A stopped run can't be resumed.
+- A run starts with empty lanes, loop and pallets, unless it resumes from a state file.
 - A layer's cartons are stacked in the order that they're listed.
 - A needed carton is one whose product either robot stacks next. It's freed when it's at the front
   of a lane. Either robot can reach every lane.
@@ -66,3 +75,18 @@ None.
   `(unconfirmed)`. The mark stays even if the scanner goes back to the product on record.
 - A plan needs a lane, and each capacity is 1 to 1,000,000,000. A pallet may have no layers, but a
   layer needs a carton. Unknown fields are refused.
+- A resumed run that's already complete reads nothing and sends nothing. It still takes `--lift` and
+  `--more`.
+- `--timeout` and `--attempts` aren't saved. A timeout counts from when the command is sent, however
+  long it took to save.
+- If a stop, a contradiction or the end of input comes while a new move is being saved, that move
+  isn't sent, and doesn't use up its number. After a crash at that moment, it counts as underway.
+- After a save fails, nothing more is saved and no `seen` is sent. The report still gives all that
+  the run heard, so it may be ahead of the state file. `unconfirmed` and `contradicted` keep the
+  headline, and the `unsaved` line then comes just before the pallets.
+- A state file that's removed, replaced or resized during a run counts as one that can't be written.
+- An empty file isn't a state file, and one that has lost or changed any saved byte is damaged.
+- `--lift` or `--more` without `--state` is refused. If one carton can't be lifted, none is.
+- A lifted carton still counts toward the batch's size, so one that's put back needs `--more` if the
+  size is on record.
+- Each `--more` forgets the size again, and the run then needs a new `end`.
