@@ -4,7 +4,7 @@ import ./dispatch { Conditions, Decision, is_at_standstill, is_harmless, is_wait
 import ./endings { Ending, is_stacked, is_true_of }
 import ./jam
 import ./jobs { Job, Jobs, is_finished }
-import ./line { Line, is_scanned }
+import ./line { Line, Move, is_scanned }
 import ./messages { Message }
 import ./plan { Plan, Product }
 import ./retries { Patience, Retries, is_due_again, is_expired }
@@ -102,7 +102,18 @@ spec fn disagreement_in(run: Coordinator, message: Message) -> Disagreement? {
   }
 }
 
-pub fn Coordinator.receive(edit self, message: Message, now: MonotonicTime) {
+// Whether two runs agree on all that carries over a restart.
+pub spec fn has_same_record(run: Coordinator, other: Coordinator) -> Bool {
+  run.jobs == other.jobs
+    and run.batch_size == other.batch_size
+    and run.disagreements.keys() == other.disagreements.keys()
+    and run.diversions == other.diversions
+}
+
+// Returns whether the message changed the record, and so has to be saved.
+pub fn Coordinator.receive(edit self, message: Message, now: MonotonicTime) -> ignorable Bool {
+  claim result == not has_same_record(self, old self)
+
   // Nothing that the equipment says starts a move or lifts a halt.
   claim @jobs.started == old @jobs.started
   claim if message is :stop or old @halt is not none { @halt is not none }
@@ -148,7 +159,10 @@ pub fn Coordinator.receive(edit self, message: Message, now: MonotonicTime) {
     :carton(number, product) => @record_carton(number, product)
     :end(total) => @record_end(total)
     :done(job) => @record_done(job, now)
-    :stop => @halt_for(:stopped)
+    :stop => {
+      @halt_for(:stopped)
+      false
+    }
   }
 }
 
@@ -162,37 +176,41 @@ pub fn Coordinator.halt_for(edit self, reason: Halt) {
 }
 
 // The operator always has to hear of a contradiction, so it replaces any other reason to halt.
-fn Coordinator.halt_over(edit self, take disagreement: Disagreement) {
-  @disagreements.put(disagreement)
+fn Coordinator.halt_over(edit self, take disagreement: Disagreement) -> Bool {
   @halt = :contradicted
+  @disagreements.put(disagreement)
 }
 
 // A report that skips a number is dropped, since an earlier one was lost. The scanner repeats both.
-fn Coordinator.record_carton(edit self, number: Size, product: Product) {
+fn Coordinator.record_carton(edit self, number: Size, product: Product) -> Bool {
   scanned = @jobs.line.scanned.size
   if number == 0 or (@batch_size is some(total) and number > total) {
     @halt_over(:outside_batch(number))
   } else if number <= scanned {
     was = @jobs.line.scanned[number - 1].product
-    if was != product { @halt_over(:product(number, was, product)) }
+    was != product and @halt_over(:product(number, was, product))
   } else if number == scanned + 1 {
     @jobs.scan(product)
+    true
+  } else {
+    false
   }
 }
 
-fn Coordinator.record_end(edit self, total: Size) {
+fn Coordinator.record_end(edit self, total: Size) -> Bool {
   scanned = @jobs.line.scanned.size
   if @batch_size is some(was) {
-    if was != total { @halt_over(:batch_size(was, total)) }
+    was != total and @halt_over(:batch_size(was, total))
   } else if total < scanned {
     @halt_over(:outside_batch(scanned))
   } else {
     @batch_size = total
+    true
   }
 }
 
-fn Coordinator.record_done(edit self, number: Int, now: MonotonicTime) {
-  job = @jobs.confirm(number) else return
+fn Coordinator.record_done(edit self, number: Int, now: MonotonicTime) -> Bool {
+  job = @jobs.confirm(number) else return false
   @retries.cancel(number)
   match job.move.action {
     :divert => {
@@ -202,6 +220,36 @@ fn Coordinator.record_done(edit self, number: Int, now: MonotonicTime) {
     :feed(:recirculation) => _ = @back_at.remove(0)
     :feed(:infeed) | :pick(_, _) => {}
   }
+
+  true
+}
+
+// Records a move that an earlier run started. Returns false if it couldn't have.
+pub fn Coordinator.start_again(edit self, move: Move, now: MonotonicTime) -> Bool {
+  if @halt is not none or not @jobs.can_start(move) { return false }
+  @retries.start(@jobs.start(move).number, now)
+  true
+}
+
+// The run that carries on from this one's record.
+pub fn Coordinator.resume(take self, now: MonotonicTime) -> Coordinator {
+  claim has_same_record(result, old self)
+
+  // A stop or a lost link doesn't carry over.
+  claim result.halt is none or result.halt == :contradicted
+
+  // Each move underway counts as sent once, now, and each carton on the loop as just diverted.
+  claim every job in result.jobs.underway {
+    result.retries.by_job.get(job.number) == :running(now + (old @retries).patience.timeout, 1)
+  }
+
+  claim every time in result.back_at { time == now + old @travel_time }
+
+  var retries = Retries(@retries.patience)
+  for job in @jobs.underway { retries.start(job.number, now) }
+  halt: Halt? = if @disagreements.is_empty() { none } else { :contradicted }
+  back_at = List.filled(@back_at.size, now + @travel_time)
+  Coordinator { ..self, retries, halt, back_at }
 }
 
 pub fn Coordinator.has_whole_batch(self) -> Bool { @batch_size == @jobs.line.scanned.size }

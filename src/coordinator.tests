@@ -144,3 +144,23 @@ test "a scanner that contradicts itself halts the run" {
   expect run.hear(["carton 1 x"] + reports.split(',').list() + ["stop"]).is_empty()
   expect run.outcome() == :halted(:contradicted)
 }
+
+fn Run.resume_after(edit self, time: Duration) {
+  @now = @now + time
+  @coordinator = @coordinator.resume(@now)
+}
+
+test "after a restart, a move that was underway counts as sent once, and a stop is forgotten" {
+  var run = both_picking()
+  expect run.hear(["stop"]).is_empty() and run.after(10s) == [pick_a, pick_b]
+  run.resume_after(1h)
+  expect run.after(9s).is_empty() and run.after(1s) == [pick_a, pick_b]
+  expect run.hear(["carton 3 x", "done 2"]) == ["feed 5 carton 3 lane 1"]
+}
+
+test "after a restart, a carton on the loop gets its whole travel time again" {
+  var run = Run(plan_of([1], 2, "yx", "", travel_ms: 3000))
+  run.work_through(["carton 1 x", "carton 2 y", "end 2"])
+  run.resume_after(1h)
+  expect run.after(2999ms).is_empty() and run.after(1ms) == ["recall 5 carton 1 lane 1"]
+}
