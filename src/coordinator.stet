@@ -346,6 +346,21 @@ pub fn Coordinator.start_moves(edit self, now: MonotonicTime) -> List<Job> {
   started
 }
 
+// Takes back jobs whose commands were never sent, since the run was halted first.
+pub fn Coordinator.withdraw(edit self, unsent: [Job]) {
+  proved require @halt is not none
+  claim @jobs.line == old @jobs.line and @halt == old @halt
+  claim every job: Job {
+    @jobs.underway.has(job)
+      == ((old @jobs).underway.has(job) and unsent.all(each => each.number != job.number))
+  }
+
+  for job in unsent {
+    @jobs.withdraw(job.number)
+    @retries.cancel(job.number)
+  }
+}
+
 // If a job that was given up on is confirmed after all, the run carries on.
 fn Coordinator.is_winding_down(self) -> Bool { @halt is not none or @retries.has_given_up() }
 

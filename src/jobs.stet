@@ -71,6 +71,16 @@ pub fn Jobs.start(edit self, move: Move) -> Job {
   job
 }
 
+// Forgets a job whose command was never sent.
+pub fn Jobs.withdraw(edit self, number: Int) {
+  claim @line == old @line and @started == old @started
+  claim every job: Job {
+    @underway.has(job) == ((old @underway).has(job) and job.number != number)
+  }
+
+  if @underway.find_where(job => job.number == number) is some(at) { _ = @underway.remove(at) }
+}
+
 // What a confirmation does: that job's move is made, once, and the other jobs stay underway.
 pub spec fn is_finished(before: Jobs, job: Job, after: Jobs) -> Bool {
   is_made(before.line, job.move, after.line)

@@ -7,9 +7,9 @@ import system
 import tasks
 import ./coordinator { Coordinator, Outcome, has_seen_moves_through, is_outcome_of }
 import ./jobs { Jobs }
+import ./journal { Journal }
 import ./messages
 import ./plan { Plan }
-import ./retries { Patience }
 
 // How much input is read before acting, if it never lets up. Without a limit, a scanner that
 // repeats itself as fast as it can would never get the `seen` that quiets it.
@@ -21,6 +21,7 @@ type Input = caught_up | flooded | ended
 type Link {
   plan: Plan,
   coordinator: Coordinator,
+  journal: Journal,
   write_timeout: Duration,
   lines: streams.LineReader,
   owes_acknowledgment: Bool = false,
@@ -31,7 +32,15 @@ type Link {
   claim @coordinator.jobs.line.plan == @plan
   claim every method { @plan == old @plan }
 
-pub fn run(plan: Plan, patience: Patience, signals: sockets.SignalQueue) -> (Coordinator, Outcome) {
+// Returns the run as it ended, its outcome, and whether a save failed.
+pub fn run(
+  plan: Plan,
+  take start: Coordinator,
+  take history: Journal,
+  write_timeout: Duration,
+  signals: sockets.SignalQueue,
+) -> (Coordinator, Outcome, Bool) {
+  proved require start.jobs.line.plan == plan
   claim result.0.jobs.line.plan == plan and is_outcome_of(result.1, result.0)
 
   // Moves are seen through, unless the input has ended.
@@ -42,15 +51,22 @@ pub fn run(plan: Plan, patience: Patience, signals: sockets.SignalQueue) -> (Coo
   claim never uses Stdout except [Link.write]
   claim never uses Link.write except [Link.send_due]
 
+  // It doesn't listen, since the scanner may have gone on to another batch.
+  if history.is_resumed and start.outcome(Clock.monotonic()) == :ended(:complete) {
+    return (start, :ended(:complete), history.has_failed)
+  }
+
   var link = Link {
     plan,
-    coordinator: Coordinator(plan, patience),
-    write_timeout: patience.timeout,
+    coordinator: start,
+    journal: history,
+    write_timeout,
     lines: streams.LineReader.new(system.no_limit),
   }
 
   outcome = link.run_to_end(signals)
-  (take link.coordinator, outcome)
+  link.save()
+  (take link.coordinator, outcome, link.journal.has_failed)
 }
 
 fn Link.run_to_end(edit self, signals: sockets.SignalQueue) -> Outcome {
@@ -144,7 +160,7 @@ fn Link.receive(edit self, take chunk: List<u8>) {
     }
 
     if message is :carton(_, _) | :end(_) { @owes_acknowledgment = true }
-    @coordinator.receive(message, now)
+    if @coordinator.receive(message, now) { @journal.note(:heard(message)) }
   }
 }
 
@@ -170,7 +186,11 @@ fn Link.send_due(edit self, now: MonotonicTime) {
   claim Coordinator.start_moves.calls.size == 1 and Coordinator.repeat_overdue.calls.size == 1
 
   repeated = @coordinator.repeat_overdue(now)
-  started = @coordinator.start_moves(now)
+  var started = @coordinator.start_moves(now)
+  if not started.is_empty() { @journal.note(:started(started.map(job => job.move))) }
+  @save()
+  if @journal.has_failed { @coordinator.withdraw(replace(edit started, [])) }
+
   is_owed = replace(edit @owes_acknowledgment, false)
   @write(
     @acknowledgment_for(is_owed)
@@ -186,8 +206,15 @@ fn Link.send_due(edit self, now: MonotonicTime) {
   }
 }
 
+fn Link.save(edit self) {
+  @journal.save() catch e {
+    @coordinator.halt_for(:stopped)
+    Log.line("can't save the run: {e}")
+  }
+}
+
 fn Link.acknowledgment_for(self, is_owed: Bool) -> Text {
-  if not is_owed { return "" }
+  if not is_owed or @journal.has_failed { return "" }
   scanned = @coordinator.jobs.line.scanned.size
   "{messages.acknowledgment(scanned, @coordinator.has_whole_batch())}\n"
 }

@@ -1,4 +1,4 @@
-// palletizer PLAN [--timeout DURATION] [--attempts N]
+// palletizer PLAN [--timeout DURATION] [--attempts N] [--state FILE]
 //
 // Commands go to the equipment on standard output, and its messages come on standard input. All
 // that's for the operator goes to standard error.
@@ -9,6 +9,7 @@ must only panic explicitly
 import cli
 import io
 import sockets
+import ./journal
 import ./link
 import ./plan
 import ./report
@@ -19,9 +20,12 @@ data Options {
   plan: cli.File,          // the lanes, the loop and each pallet's layers, in JSON
   timeout: Timeout = 30s,  // how long to wait for a confirmation
   attempts: Attempts = 3,  // how many times to send a command before giving up
+  state: cli.File?,        // keep the run's record in FILE, and resume from it if it exists
 }
 
-Options is cli.Cli { plan as "PLAN", timeout as "--timeout DURATION" }
+Options is cli.Cli {
+  plan as "PLAN", timeout as "--timeout DURATION", state as "--state FILE"
+}
 
 fn main() -> u8 {
   options = cli.read<Options>("palletizer") catch e { return cli.report(e) }
@@ -31,8 +35,12 @@ fn main() -> u8 {
 
   patience = Patience { timeout: options.timeout, attempts: options.attempts }
   sockets.receive_signals([:int, :term, :hup], signals => {
-    (run, outcome) = link.run(chosen, patience, signals)
-    io.print_error(report.account(chosen, run, outcome))
-    report.exit_code(outcome)
+    (start, history) = journal.begin(options.state?.path(), chosen, patience) catch e {
+      return io.report(2, "palletizer: can't start: {e}")
+    }
+
+    (run, outcome, is_unsaved) = link.run(chosen, start, history, patience.timeout, signals)
+    io.print_error(report.account(chosen, run, outcome, is_unsaved))
+    report.exit_code(outcome, is_unsaved)
   })
 }

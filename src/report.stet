@@ -15,18 +15,27 @@ table headline(outcome: Outcome) -> Str {
   :unconfirmed           => "unconfirmed: check by hand whether these moves were made"
 }
 
-pub table exit_code(outcome: Outcome) -> u8 {
-  :ended(:complete)                 => 0
-  :ended(:jammed) or :ended(:short) => 1
-  :halted(:disconnected) or :halted(:contradicted) or :unconfirmed => 3
-  :halted(:stopped)                 => 4
+const unsaved = "unsaved: the state file can't be written"
+
+pub table exit_code(outcome: Outcome, is_unsaved: Bool) -> u8 {
+  _                                 | true                                 => 3
+  :ended(:complete)                 | false                                => 0
+  :ended(:jammed) or :ended(:short) | false                                => 1
+  :halted(:disconnected) or :halted(:contradicted) or :unconfirmed | false => 3
+  :halted(:stopped)                 | false                                => 4
 }
 
-pub fn account(plan: Plan, run: Coordinator, outcome: Outcome) -> Text {
+pub fn account(plan: Plan, run: Coordinator, outcome: Outcome, is_unsaved: Bool) -> Text {
   proved require run.jobs.line.plan == plan
 
   jobs = run.jobs
-  var lines: List<Text> = [headline(outcome)]
+  var lines = List<Text>()
+
+  // A failed save replaces the outcome, unless there's something to check by hand.
+  if not is_unsaved or outcome is :unconfirmed | :halted(:contradicted) {
+    lines.push(headline(outcome))
+  }
+
   for job in jobs.underway { lines.push("  {messages.command(plan, job)}") }
 
   // An unconfirmed move takes the headline, but mustn't hide that the scanner is in doubt.
@@ -35,6 +44,7 @@ pub fn account(plan: Plan, run: Coordinator, outcome: Outcome) -> Text {
   }
 
   for disagreement in run.disagreements { lines.push("  {disagreement_line(disagreement)}") }
+  if is_unsaved { lines.push(unsaved) }
 
   doubtful = run.doubtful_cartons()
   for robot in Robot.all { lines.push(pallet_line(jobs, doubtful, robot)) }

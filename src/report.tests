@@ -81,13 +81,14 @@ test "a report names every disagreement, and marks just the cartons whose produc
   }
 
   outcome = run.abandon()
-  report = account(chosen, run, outcome)
+  report = account(chosen, run, outcome, is_unsaved: false)
   named = report.cut_text("contradicted: the scanner's reports disagree\n").1
   if model.lines.is_empty() {
     expect named is none
   } else {
     expected = model.lines.map(line => "  {line}\n").join("") + "pallet a "
-    expect named is some(rest) and rest.starts_with(expected) and exit_code(outcome) == 3
+    expect named is some(rest) and rest.starts_with(expected)
+    expect exit_code(outcome, is_unsaved: false) == 3
   }
 
   var cartons = List<Text>()

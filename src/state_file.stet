@@ -29,10 +29,23 @@ fn Extent.header(self) -> List<u8> {
 
 fn Extent.end(self) -> Int { header_size + @size }
 
-// The file appears whole or not at all. Fails with `exists` if the name is taken.
+// The file appears whole or not at all. Fails with `exists` if the name is taken, or `busy` if
+// another run is making it.
 pub fn create(path: Path, contents: [u8]) {
   extent = Extent { size: contents.size, checksum: crc.crc32c(0, contents) }
-  io.save_new(path, extent.header() + contents)
+  io.save_new(path, extent.header() + contents, wait: 0s) catch e {
+    // The failure may have come after the file got its name.
+    if e.reason is not (:exists | :busy) {
+      remove_if_unused(path, contents) catch _ {}
+    }
+
+    fail e
+  }
+}
+
+fn remove_if_unused(path: Path, contents: [u8]) {
+  (_locked, found) = open(path)
+  if found == contents { io.remove(path) }
 }
 
 // Returns the file and all that's saved in it, and changes nothing. Fails with `busy` if another

@@ -1,0 +1,78 @@
+// Keeps a run's history in its state file, and starts a run from the history that's there.
+import bytes
+import io
+import ./coordinator { Coordinator }
+import ./history { Entry }
+import ./plan { Plan }
+import ./retries { Patience }
+import ./state_file { StateFile }
+
+// With no file, it keeps nothing.
+pub type Journal {
+  file: StateFile?,
+  pub readonly is_resumed: Bool = false,
+  pub readonly has_failed: Bool = false,
+  unsaved: List<u8> = [],
+}
+
+pub type Refusal = not_a_state_file | damaged | in_use | unwritable(io.Error) | other_plan
+
+pub Refusal is Shown {
+  fn text(self) -> LogLine {
+    match self {
+      :not_a_state_file => "the file given to --state isn't a state file"
+      :damaged => "the state file is damaged"
+      :in_use => "the state file is in use by another run"
+      :unwritable(e) => "the state file can't be written: {e}"
+      :other_plan => "the plan differs from the saved run's"
+    }
+  }
+}
+
+pub fn begin(path: Path?, plan: Plan, patience: Patience) -> (Coordinator, Journal) fails Refusal {
+  claim if succeeds { result.0.jobs.line.plan == plan }
+
+  state = path else return (Coordinator(plan, patience), Journal { file: none })
+  begin_from(state, plan, patience) catch e {
+    fail match e {
+      state_file.Flaw(:not_a_state_file) => Refusal.not_a_state_file
+      state_file.Flaw(:damaged) | history.Mismatch(:impossible) => Refusal.damaged
+      history.Mismatch(:other_plan) => Refusal.other_plan
+      io.Error(error) if error.reason == :busy => Refusal.in_use
+      io.Error(error) => Refusal.unwritable(error)
+    }
+  }
+}
+
+fn begin_from(path: Path, plan: Plan, patience: Patience) -> (Coordinator, Journal) {
+  is_resumed = io.exists(path)
+  if not is_resumed { state_file.create(path, bytes.encode(Entry.began(plan))) }
+
+  (opened, saved) = state_file.open(path)
+  entries = history.decode(saved) else fail state_file.Flaw.damaged
+  run = history.replay(entries, plan, patience, Clock.monotonic())
+
+  var file = opened
+  if is_resumed { file.add(bytes.encode(Entry.resumed)) }
+  (run.resume(Clock.monotonic()), Journal { file, is_resumed })
+}
+
+pub fn Journal.note(edit self, entry: Entry) {
+  if @file is not none and not @has_failed { bytes.encode_to(entry, edit @unsaved) }
+}
+
+// Whether there's anything for `save` to write.
+pub fn Journal.is_behind(self) -> Bool { not @unsaved.is_empty() }
+
+// It only fails once, and after that nothing more is saved.
+pub fn Journal.save(edit self) {
+  claim not @is_behind() and @has_failed == (old @has_failed or fails)
+
+  if not @is_behind() { return }
+  addition = replace(edit @unsaved, [])
+  edit file = @file else return
+  file.add(addition) catch e {
+    @has_failed = true
+    fail e
+  }
+}

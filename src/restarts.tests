@@ -1,0 +1,198 @@
+// Runs the real main with a state file, and then again from that file.
+import server/scenarios {
+  CommandResult, DiskFault, HostProcess, power_loss, read_file_bytes, run_command, set_disk_fault,
+  start_command, wait, write_file,
+}
+import ./main as program
+
+fn plan_text(lane: Int = 2, loop_capacity: Int = 2, layer: Str = `"x", "y"`) -> Text {
+  """
+    \{
+      "lanes": [{lane}],
+      "recirculation": \{"capacity": {loop_capacity}, "travel_ms": 0},
+      "pallets": \{"a": [[{layer}]], "b": []}
+    }
+    """
+}
+
+fn with_plan(text: Str = plan_text(), scene: fn()) {
+  scenarios.run(program.main, autostart: false, files: [("plan", text.bytes)], scene)
+}
+
+// A running coordinator, and how much of its output has been looked at.
+type Session { process: HostProcess, read: Size = 0 }
+
+fn Session.new(options: Str = "") -> Session {
+  Session { process: start_command("plan --state run --timeout 10s {options}") }
+}
+
+fn Session.output_after(edit self, time: Duration) -> Text {
+  wait(time)
+  output = @process.stdout()
+  copy output[replace(edit @read, output.size)..]
+}
+
+fn Session.say(edit self, text: Str) -> Text {
+  @process.type_text(text)
+  @output_after(100ms)
+}
+
+fn Session.kill(self) {
+  @process.signal(:kill)
+  expect @process.wait_for_exit(1s) is not none
+}
+
+fn Session.has_ended(self, code: Int, text: Str) -> Bool {
+  @process.wait_for_exit(1s) == code and @process.stderr().contains(text)
+}
+
+const pick_x = "pick 2 carton 1 lane 1 robot a layer 1 slot 1\n"
+
+fn picking(options: Str = "") -> Session {
+  var session = Session(options)
+  expect session.say("carton 1 x\n") == "seen 1\nfeed 1 carton 1 lane 1\n"
+  expect session.say("done 1\n") == pick_x
+  session
+}
+
+// Carries on from the pick of carton 1 to the end.
+fn Session.finish(edit self) {
+  expect @say("done 2\ncarton 2 y\nend 2\n") == "seen all\nfeed 3 carton 2 lane 1\n"
+  expect @say("done 3\n") == "pick 4 carton 2 lane 1 robot a layer 1 slot 2\n"
+  expect @say("done 4\n") == ""
+  expect @has_ended(0, "complete: both pallets are stacked\npallet a (complete): 1 x, 2 y\n")
+}
+
+fn expect_refusal(arguments: Str, why: Str) {
+  before = read_file_bytes("run")
+  expect run_command(arguments, input: "carton 1 x\n")
+    == CommandResult { exit_code: 2, stderr: "palletizer: can't start: {why}\n" }
+  expect read_file_bytes("run") == before
+}
+
+test "a move that was underway is repeated after one timeout, and the numbers go on"
+    with scenarios {
+  with_plan(scene: () => {
+    first = picking()
+    if each(true, false) { first.kill() } else { power_loss() }
+    var session = Session()
+    expect session.output_after(9900ms) == "" and session.output_after(200ms) == pick_x
+    session.finish()
+  })
+}
+
+test "with one attempt, a resumed run only waits for the confirmation" with scenarios {
+  with_plan(scene: () => {
+    picking().kill()
+    var session = Session("--attempts 1")
+    expect session.output_after(9900ms) == "" and session.process.exit_code() is none
+    expect session.output_after(200ms) == "" and session.has_ended(3, "unconfirmed: ")
+
+    session = Session("--attempts 1")
+    session.finish()
+  })
+}
+
+test "a complete run just reports that again, whatever the scanner says" with scenarios {
+  with_plan(scene: () => {
+    var session = picking()
+    session.finish()
+    expect run_command("plan --state run", input: "carton 1 z\ncarton 3 z\n")
+      == CommandResult { stderr: session.process.stderr() }
+  })
+}
+
+test "a state file is refused while another run has it" with scenarios {
+  with_plan(scene: () => {
+    first = Session()
+    wait(1s)
+    expect_refusal("plan --state run", "the state file is in use by another run")
+    first.kill()
+    _ = picking()
+  })
+}
+
+test "of two runs that start together, one goes on" with scenarios {
+  with_plan(scene: () => {
+    runs = simulate(only: [], () => {
+      both = [Session(), Session()]
+      wait(1m)  // Either may be paused before each of its file operations.
+      both
+    })
+
+    expect runs.count(run => run.process.exit_code() == 2) == 1
+    expect runs.count(run => run.process.exit_code() is none) == 1
+  })
+}
+
+test "a file that's foreign or damaged is refused, and so is another plan" with scenarios {
+  with_plan(scene: () => {
+    picking().kill()
+    write_file("other", plan_text(lane: 3))
+    expect_refusal("other --state run", "the plan differs from the saved run's")
+
+    var saved = read_file_bytes("run") else panic("it was saved")
+    _ = saved.pop()
+    write_file("run", saved)
+    expect_refusal("plan --state run", "the state file is damaged")
+
+    write_file("run", plan_text())
+    expect_refusal("plan --state run", "the file given to --state isn't a state file")
+  })
+}
+
+test "a start is refused if the state file can't be written" with scenarios {
+  with_plan(scene: () => {
+    if each(true, false) { picking().kill() }
+    before = read_file_bytes("run")
+    set_disk_fault(each(DiskFault.full, :error, :error_after(1)))
+    result = run_command("plan --state run", input: "carton 1 x\n")
+    expect result.exit_code == 2 and result.stdout == "" and read_file_bytes("run") == before
+    expect result.stderr.starts_with("palletizer: can't start: the state file can't be written: ")
+  })
+}
+
+const unsaved = "unsaved: the state file can't be written\n"
+
+test "after a save fails, only the moves that were saved are seen through" with scenarios {
+  with_plan(scene: () => {
+    var session = picking()
+    set_disk_fault(each(DiskFault.full, :error, :error_after(1)))
+    expect session.say("carton 2 y\n") == ""
+    expect session.process.stderr().starts_with("can't save the run: ")
+    expect session.output_after(10s) == pick_x
+    expect session.say("done 2\n") == "" and session.has_ended(3, """
+      \n{unsaved}pallet a (needs y): 1 x
+      pallet b (complete): empty
+      lane 1: empty
+      loop: empty
+      infeed: 2 y
+      """)
+
+    set_disk_fault(:ok)
+    session = Session()
+    expect session.output_after(10100ms) == pick_x
+    session.finish()
+  })
+}
+
+test "a report that isn't saved says so, however the run ends" with scenarios {
+  with_plan(plan_text(layer: `"x"`), () => {
+    var session = picking("--attempts 1")
+    set_disk_fault(:full)
+    (input, headline) = each(
+      ("done 2\n", ""),
+      ("end 1\n", "unconfirmed: check by hand whether these moves were made\n  {pick_x}"[..]),
+      (
+        "end 0\ndone 2\n",
+        "contradicted: the scanner's reports disagree\n  carton 1 is outside the batch\n",
+      ),
+    )
+
+    session.process.type_text(input)
+    if each(true, false) { session.process.close_input() }
+    expect session.process.wait_for_exit(1m) == 3
+    expect session.process.stderr().cut('\n').1 is some(report)
+      and report.starts_with("{headline}{unsaved}pallet a ")
+  })
+}
