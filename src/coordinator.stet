@@ -346,6 +346,13 @@ pub fn Coordinator.start_moves(edit self, now: MonotonicTime) -> List<Job> {
   started
 }
 
+// For jobs whose commands were held up until now, so that each gets its whole timeout.
+pub fn Coordinator.restart_timers(edit self, delayed: [Job], now: MonotonicTime) {
+  claim has_same_record(self, old self) and @halt == old @halt
+
+  for job in delayed { @retries.restart(job.number, now) }
+}
+
 // Takes back jobs whose commands were never sent, since the run was halted first.
 pub fn Coordinator.withdraw(edit self, unsent: [Job]) {
   proved require @halt is not none

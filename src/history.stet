@@ -11,6 +11,7 @@ pub type Entry =
   | began(Plan)          // This comes first, and only there.
   | heard(Message)       // Only a message that changed the record is kept.
   | started(List<Move>)  // They aren't chosen afresh, so a later version may choose differently.
+  | withdrawn            // The moves that were started last were never sent.
   | resumed
 
 pub Entry is Bytes { is_saved = true }
@@ -34,16 +35,25 @@ pub fn replay(entries: [Entry], plan: Plan, patience: Patience, now: MonotonicTi
   if saved_plan != plan { fail Mismatch.other_plan }
 
   var run = Coordinator(plan, patience)
-  for entry in entries[1..] {
+  for index, entry in entries {
     match entry {
-      :began(_) => fail Mismatch.impossible
+      :began(_) => if index > 0 { fail Mismatch.impossible }
       :heard(message) => if not run.receive(message, now) { fail Mismatch.impossible }
-      :started(moves) => for move in moves {
-        if not run.start_again(move, now) { fail Mismatch.impossible }
+      :started(moves) => if not is_withdrawn(entries[index + 1..]) {
+        for move in moves {
+          if not run.start_again(move, now) { fail Mismatch.impossible }
+        }
       }
+      :withdrawn => {}
       :resumed => run = run.resume(now)
     }
   }
 
   run
+}
+
+// Only messages can come between moves and their withdrawal. The equipment never hears of such
+// moves, so a replay leaves them out, and their numbers go to the next ones.
+fn is_withdrawn(later: [Entry]) -> Bool {
+  later.first_where(entry => entry is not :heard(_)) is some(:withdrawn)
 }

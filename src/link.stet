@@ -6,7 +6,7 @@ import streams
 import system
 import tasks
 import ./coordinator { Coordinator, Outcome, has_seen_moves_through, is_outcome_of }
-import ./jobs { Jobs }
+import ./jobs { Job, Jobs }
 import ./journal { Journal }
 import ./messages
 import ./plan { Plan }
@@ -79,8 +79,8 @@ fn Link.run_to_end(edit self, signals: sockets.SignalQueue) -> Outcome {
   claim before Jobs.start(_, _) { not sockets.SignalQueue.next returned some(_) }
 
   // Nothing is started, repeated or given up until the input that's waiting has been heard.
-  claim before Link.send_due(_, _) {
-    Link.listen.calls.size == Link.send_due.calls.size + 1
+  claim before Link.send_due(_, _, _) {
+    Link.listen.calls.size == Link.send_due.calls.size + Link.may_still_send.calls.size + 1
       and last Link.listen returned :caught_up | :flooded
   }
 
@@ -88,24 +88,28 @@ fn Link.run_to_end(edit self, signals: sockets.SignalQueue) -> Outcome {
   loop {
     invariant if messages.parse returned some(:stop) { @coordinator.halt is not none }
     invariant if sockets.SignalQueue.next returned some(_) { @coordinator.halt is not none }
-    invariant Link.listen.calls.size == Link.send_due.calls.size
+    invariant Link.listen.calls.size == Link.send_due.calls.size + Link.may_still_send.calls.size
 
-    input = @listen(signals, wait)
-
-    // In a flood, listening ends by handling input, and a signal may have come meanwhile.
-    if signals.next(0s) is not none { @coordinator.halt_for(:stopped) }
+    input = @listen(signals, wait, unsent: [])
+    @check_signals(signals)
 
     now = Clock.monotonic()
     if input == :ended { return @coordinator.outcome(now) else @coordinator.abandon() }
-    @send_due(now)
+    was_held_up = @send_due(signals, now)
     if @coordinator.outcome(now) is some(outcome) { return outcome }
 
-    wait = if @coordinator.next_wakeup(now) is some(time) { time - now } else { forever }
+    wakeup = if was_held_up { some(now) } else { @coordinator.next_wakeup(now) }
+    wait = if wakeup is some(time) { time - now } else { forever }
   }
 }
 
+// In a flood, listening ends by handling input, and a signal may have come meanwhile.
+fn Link.check_signals(edit self, signals: sockets.SignalQueue) {
+  if signals.next(0s) is not none { @coordinator.halt_for(:stopped) }
+}
+
 // Waits for input or a signal, and then handles input until no more is waiting.
-fn Link.listen(edit self, signals: sockets.SignalQueue, wait: Duration) -> Input {
+fn Link.listen(edit self, signals: sockets.SignalQueue, wait: Duration, unsent: [Job]) -> Input {
   claim if old @coordinator.halt is not none
       or messages.parse returned some(:stop)
       or sockets.SignalQueue.next returned some(_) {
@@ -126,7 +130,7 @@ fn Link.listen(edit self, signals: sockets.SignalQueue, wait: Duration) -> Input
     match take input {
       :ok(chunk) => {
         bytes_read += chunk.size
-        @receive(chunk)
+        @receive(chunk, unsent)
       }
       :timed_out | :canceled => return :caught_up
       // A last line with no ending is dropped, since "done 1" may be what's left of "done 12".
@@ -141,13 +145,17 @@ spec fn size_of(input: Stdin.read?) -> Int {
   if input is some(:ok(chunk)) { chunk.size } else { 0 }
 }
 
-fn Link.receive(edit self, take chunk: List<u8>) {
+// The `unsent` jobs are on record, but aren't underway until their commands have been sent.
+fn Link.receive(edit self, take chunk: List<u8>, unsent: [Job]) {
   claim if messages.parse returned some(:stop) or old @coordinator.halt is not none {
     @coordinator.halt is not none
   }
 
-  // Every message that can be read is passed on.
-  claim after messages.parse(_) returned some(parsed) { Coordinator.receive(_, parsed, _) called }
+  // Every message that can be read is passed on, but for a `done` that comes before its command.
+  claim after messages.parse(_) returned some(parsed) {
+    Coordinator.receive(_, parsed, _) called
+      or (parsed is :done(number) and unsent.any(job => job.number == number))
+  }
 
   now = Clock.monotonic()
   while @lines.next_from_buffer(edit chunk, false) catch _ { panic("lines have no limit") } {
@@ -159,12 +167,14 @@ fn Link.receive(edit self, take chunk: List<u8>) {
       continue
     }
 
+    if message is :done(number) and unsent.any(job => job.number == number) { continue }
     if message is :carton(_, _) | :end(_) { @owes_acknowledgment = true }
     if @coordinator.receive(message, now) { @journal.note(:heard(message)) }
   }
 }
 
-fn Link.send_due(edit self, now: MonotonicTime) {
+// Returns whether a save held it up, in which case there may be more to do already.
+fn Link.send_due(edit self, signals: sockets.SignalQueue, now: MonotonicTime) -> Bool {
   claim if old @coordinator.halt is not none {
     @coordinator.halt is not none and Jobs.start never called
   }
@@ -188,22 +198,37 @@ fn Link.send_due(edit self, now: MonotonicTime) {
   repeated = @coordinator.repeat_overdue(now)
   var started = @coordinator.start_moves(now)
   if not started.is_empty() { @journal.note(:started(started.map(job => job.move))) }
+  is_held_up = @journal.is_behind()
   @save()
-  if @journal.has_failed { @coordinator.withdraw(replace(edit started, [])) }
+  acknowledgment = @acknowledgment_for(replace(edit @owes_acknowledgment, false))
+  if is_held_up {
+    if not started.is_empty() and not @may_still_send(signals, started) {
+      @coordinator.withdraw(replace(edit started, []))
+      @journal.note(:withdrawn)
+    }
 
-  is_owed = replace(edit @owes_acknowledgment, false)
-  @write(
-    @acknowledgment_for(is_owed)
-      + messages.commands(@plan, repeated)
-      + messages.commands(@plan, started)
-  )
+    @coordinator.restart_timers(repeated + started, Clock.monotonic())
+  }
 
-  if not @can_write { return }
+  @write(acknowledgment + messages.commands(@plan, repeated) + messages.commands(@plan, started))
 
   // This comes last, so that a stalled log can't put off a new move until after a stop.
-  for job in repeated {
-    Log.line("move {job.number} isn't confirmed, so asking again")
+  if @can_write {
+    for job in repeated {
+      Log.line("move {job.number} isn't confirmed, so asking again")
+    }
   }
+
+  is_held_up
+}
+
+// A save can take any time, and a stop that comes meanwhile has to hold back the new moves.
+fn Link.may_still_send(edit self, signals: sockets.SignalQueue, unsent: [Job]) -> Bool {
+  claim result == (@coordinator.halt is none)
+
+  if @listen(signals, 0s, unsent) == :ended { @coordinator.halt_for(:disconnected) }
+  @check_signals(signals)
+  @coordinator.halt is none
 }
 
 fn Link.save(edit self) {

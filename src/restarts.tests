@@ -196,3 +196,57 @@ test "a report that isn't saved says so, however the run ends" with scenarios {
       and report.starts_with("{headline}{unsaved}pallet a ")
   })
 }
+
+const feed_x = "feed 1 carton 1 lane 1\n"
+
+// The feed of carton 1 has been confirmed, and its pick is being saved, which takes 30 s.
+fn saving_slowly() -> Session {
+  var session = Session("--attempts 2")
+  expect session.say("carton 1 x\n") == "seen 1\n{feed_x}"
+  set_disk_fault(:slow(15s))
+  expect session.say("done 1\n") == ""
+  session
+}
+
+test "a stop that comes during a save holds back the new move" with scenarios {
+  with_plan(scene: () => {
+    var session = saving_slowly()
+    _ = session.say(each("", "done 2\n"))
+    how = each(0..3)
+    match how {
+      0 => session.process.type_text("stop\n")
+      1 => session.process.signal(:term)
+      else => session.process.close_input()
+    }
+
+    expect session.output_after(2m) == ""
+    expect session.has_ended(if how == 2 { 3 } else { 4 }, "lane 1: 1 x\n")
+
+    set_disk_fault(:ok)
+    session = Session()
+    expect session.output_after(100ms) == pick_x
+    session.finish()
+  })
+}
+
+test "a slow save doesn't use up a move's timeout" with scenarios {
+  with_plan(scene: () => {
+    var session = saving_slowly()
+    expect session.output_after(29s) == "" and session.output_after(2s) == pick_x
+    expect session.output_after(8s) == "" and session.output_after(2s) == pick_x
+  })
+}
+
+test "a carton that's reported during a save isn't acknowledged until it's saved too"
+    with scenarios {
+  with_plan(scene: () => {
+    var session = Session()
+    _ = session.say("")
+    set_disk_fault(:slow(1s))
+    expect session.say("carton 1 x\n") == "" and session.say("carton 2 y\n") == ""
+
+    // A run's first save takes four syncs, and each later one takes two.
+    expect session.output_after(5500ms) == "seen 1\n{feed_x}"
+    expect session.output_after(1s) == "seen 2\n"
+  })
+}

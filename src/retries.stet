@@ -29,6 +29,22 @@ pub fn Retries.start(edit self, job: Int, now: MonotonicTime) {
   @by_job[job] = :running(now + @patience.timeout, 1)
 }
 
+// Starts a running timer afresh, without counting another send.
+pub fn Retries.restart(edit self, job: Int, now: MonotonicTime) {
+  claim match (old @by_job).get(job) {
+    some(:running(_, sends)) => @by_job.get(job) == :running(now + @patience.timeout, sends)
+    else => @by_job.get(job) == (old @by_job).get(job)
+  }
+
+  claim every other: Int {
+    other == job or @by_job.get(other) == (old @by_job).get(other)
+  }
+
+  if @by_job.get(job) is some(:running(_, sends)) {
+    @by_job[job] = :running(now + @patience.timeout, sends)
+  }
+}
+
 pub fn Retries.cancel(edit self, job: Int) {
   claim not @by_job.has(job)
   claim every other: Int {
