@@ -3,7 +3,7 @@
 import ./dispatch { Conditions, Decision, is_at_standstill, is_harmless, is_waiting_for_scanner }
 import ./endings { Ending, is_stacked, is_true_of }
 import ./jam
-import ./jobs { Job, Jobs, is_finished }
+import ./jobs { Job, Jobs, can_lift, is_finished }
 import ./line { Line, Move, is_scanned }
 import ./messages { Message }
 import ./plan { Plan, Product }
@@ -21,6 +21,9 @@ pub type Disagreement =
   | product(carton: Size, was: Product, then: Product)
   | batch_size(was: Size, then: Size)
   | outside_batch(carton: Size)
+
+// What the operator has done since the last run ended.
+pub data Amendments { lifted: List<Int> = [] }
 
 pub type Outcome = ended(Ending) | halted(Halt) | unconfirmed
 
@@ -71,13 +74,18 @@ pub fn Coordinator.new(plan: Plan, patience: Patience) -> Coordinator {
   }
 }
 
-// Whether the scanner reports a carton outside the batch, or goes back on what it has said.
+// Whether the scanner reports a carton outside the batch, or goes back on what it has said. A
+// lifted carton's product no longer matters.
 spec fn is_contradiction(run: Coordinator, message: Message) -> Bool {
   scanned = run.jobs.line.scanned
   match message {
     :carton(number, product) => number < 1
       or number > (run.batch_size else number)
-      or scanned.any(carton => carton.number == number and carton.product != product)
+      or scanned.any(carton => {
+        carton.number == number
+          and carton.product != product
+          and not run.jobs.line.lifted.has(carton)
+      })
     :end(total) =>
       scanned.any(carton => carton.number > total) or total != (run.batch_size else total)
     :done(_) | :stop => false
@@ -188,7 +196,9 @@ fn Coordinator.record_carton(edit self, number: Size, product: Product) -> Bool 
     @halt_over(:outside_batch(number))
   } else if number <= scanned {
     was = @jobs.line.scanned[number - 1].product
-    was != product and @halt_over(:product(number, was, product))
+    was != product
+      and not @jobs.line.is_lifted(number)
+      and @halt_over(:product(number, was, product))
   } else if number == scanned + 1 {
     @jobs.scan(product)
     true
@@ -232,24 +242,71 @@ pub fn Coordinator.start_again(edit self, move: Move, now: MonotonicTime) -> Boo
 }
 
 // The run that carries on from this one's record.
-pub fn Coordinator.resume(take self, now: MonotonicTime) -> Coordinator {
-  claim has_same_record(result, old self)
+pub fn Coordinator.resume(take self, amendments: Amendments, now: MonotonicTime) -> Coordinator {
+  claim fails == amendments.lifted.any(number => not can_lift(old @jobs, number))
 
-  // A stop or a lost link doesn't carry over.
-  claim result.halt is none or result.halt == :contradicted
-
-  // Each move underway counts as sent once, now, and each carton on the loop as just diverted.
-  claim every job in result.jobs.underway {
-    result.retries.by_job.get(job.number) == :running(now + (old @retries).patience.timeout, 1)
+  // No carton is lost, and the moves keep their numbers.
+  claim if succeeds {
+    result.jobs.line.scanned == old @jobs.line.scanned
+      and result.jobs.underway == old @jobs.underway
+      and result.jobs.started == old @jobs.started
+      and result.diversions == old @diversions
+      and result.batch_size == old @batch_size
   }
 
-  claim every time in result.back_at { time == now + old @travel_time }
+  claim if succeeds and amendments.lifted.is_empty() { result.jobs == old @jobs }
+  claim every number: Int {
+    if succeeds {
+      result.jobs.line.is_lifted(number)
+        == (amendments.lifted.has(number) or (old @jobs).line.is_lifted(number))
+    }
+  }
 
-  var retries = Retries(@retries.patience)
-  for job in @jobs.underway { retries.start(job.number, now) }
-  halt: Halt? = if @disagreements.is_empty() { none } else { :contradicted }
-  back_at = List.filled(@back_at.size, now + @travel_time)
-  Coordinator { ..self, retries, halt, back_at }
+  // Only disagreements about a lifted carton's product are dropped. A stop or a lost link is too.
+  claim if succeeds {
+    result.disagreements.keys() == (old @disagreements).keys().filter(disagreement => {
+      not (disagreement is :product(carton, _, _) and amendments.lifted.has(carton))
+    })
+  }
+
+  claim if succeeds { result.halt is none or result.halt == :contradicted }
+
+  // Each move underway counts as sent once, now, and each carton on the loop as just diverted.
+  claim if succeeds {
+    every job in result.jobs.underway {
+      result.retries.by_job.get(job.number) == :running(now + (old @retries).patience.timeout, 1)
+    }
+  }
+
+  claim if succeeds {
+    every time in result.back_at { time == now + old @travel_time }
+  }
+
+  Coordinator {
+    jobs: before,
+    diversions,
+    batch_size,
+    disagreements: heard,
+    retries: timers,
+    travel_time,
+    ..,
+  } = take self
+
+  var jobs = before, disagreements = heard, retries = Retries(timers.patience)
+  for number in amendments.lifted { jobs.lift(number) }
+  disagreements.retain(disagreement => not amendments.settles(disagreement))
+  for job in jobs.underway { retries.start(job.number, now) }
+
+  halt: Halt? = if disagreements.is_empty() { none } else { :contradicted }
+  back_at = List.filled(jobs.line.recirculation.cartons.size, now + travel_time)
+  Coordinator { jobs, halt, diversions, batch_size, disagreements, retries, travel_time, back_at }
+}
+
+fn Amendments.settles(self, disagreement: Disagreement) -> Bool {
+  match disagreement {
+    :product(carton, _, _) => @lifted.has(carton)
+    :batch_size(_, _) | :outside_batch(_) => false
+  }
 }
 
 pub fn Coordinator.has_whole_batch(self) -> Bool { @batch_size == @jobs.line.scanned.size }

@@ -147,7 +147,7 @@ test "a scanner that contradicts itself halts the run" {
 
 fn Run.resume_after(edit self, time: Duration) {
   @now = @now + time
-  @coordinator = @coordinator.resume(@now)
+  @coordinator = @coordinator.resume(Amendments {}, @now)
 }
 
 test "after a restart, a move that was underway counts as sent once, and a stop is forgotten" {

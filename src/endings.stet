@@ -26,10 +26,13 @@ pub spec fn is_stacked(line: Line) -> Bool {
     and line.pallet_b.cartons.map(carton => carton.product) == listed_products(line.plan, :b)
 }
 
-// Whether the scanner has seen a carton that a robot needs next, and that's not on a pallet.
+// Whether the scanner has seen a carton that a robot needs next, and that's not on a pallet
+// or lifted.
 pub spec fn has_needed_left(line: Line) -> Bool {
   any carton in line.scanned {
-    is_next_on_a_pallet(line, carton) and not is_placed(line, carton)
+    is_next_on_a_pallet(line, carton)
+      and not is_placed(line, carton)
+      and not line.lifted.has(carton)
   }
 }
 

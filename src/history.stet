@@ -1,7 +1,7 @@
 // What's saved of a run: each thing that changed its record, in order. Replaying those through a
 // Coordinator gives the record back, with all that's proved of one.
 import bytes { Bytes }
-import ./coordinator { Coordinator }
+import ./coordinator { Amendments, Coordinator }
 import ./line { Move }
 import ./messages { Message }
 import ./plan { Plan }
@@ -12,7 +12,7 @@ pub type Entry =
   | heard(Message)       // Only a message that changed the record is kept.
   | started(List<Move>)  // They aren't chosen afresh, so a later version may choose differently.
   | withdrawn            // The moves that were started last were never sent.
-  | resumed
+  | resumed(Amendments)
 
 pub Entry is Bytes { is_saved = true }
 
@@ -45,7 +45,7 @@ pub fn replay(entries: [Entry], plan: Plan, patience: Patience, now: MonotonicTi
         }
       }
       :withdrawn => {}
-      :resumed => run = run.resume(now)
+      :resumed(amendments) => run = run.resume(amendments, now) catch _ { fail Mismatch.impossible }
     }
   }
 

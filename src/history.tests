@@ -7,13 +7,22 @@ fn small_plan() -> Plan { plan_of([2], 2, "xy", "y") }
 // There are few of each, so that reports often repeat or clash.
 type Number = Int where 0 <= it <= 4
 type Label = x | y | z
-type Step = next_carton(Label) | carton(Number, Label) | end(Number) | done(Number) | stop | restart
+
+type Step =
+  | next_carton(Label)
+  | carton(Number, Label)
+  | end(Number)
+  | done(Number)
+  | stop
+  | restart
+  | lift(Number)
 
 fn expect_same_record(run: Coordinator, other: Coordinator) {
   (line, other_line) = (run.jobs.line, other.jobs.line)
   expect line.scanned == other_line.scanned and line.infeed == other_line.infeed
   expect line.lanes == other_line.lanes and line.recirculation == other_line.recirculation
   expect line.pallet_a == other_line.pallet_a and line.pallet_b == other_line.pallet_b
+  expect line.lifted == other_line.lifted
   expect run.jobs.underway == other.jobs.underway and run.jobs.started == other.jobs.started
   expect run.batch_size == other.batch_size
   expect run.disagreements.keys() == other.disagreements.keys()
@@ -32,14 +41,15 @@ test "a replay gives back the record, whatever was heard and however often it wa
       :end(total) => :end(total)
       :done(index) => :done(run.jobs.underway.get(index % 2)?.number else index)
       :stop => :stop
-      :restart => none
+      :restart | :lift(_) => none
     }
 
     if message is some(heard) {
       if run.receive(heard, now) { bytes.encode_to(Entry.heard(heard), edit saved) }
     } else {
-      run = run.resume(now)
-      bytes.encode_to(Entry.resumed, edit saved)
+      amendments = Amendments { lifted: if step is :lift(number) { [number] } else { [] } }
+      run = run.resume(amendments, now) catch _ { continue }
+      bytes.encode_to(Entry.resumed(amendments), edit saved)
       expect run.halt == if run.disagreements.is_empty() { none } else { :contradicted }
     }
 
@@ -52,11 +62,12 @@ test "a replay gives back the record, whatever was heard and however often it wa
 test "entries that no run could have saved are refused" {
   move = Move { action: :feed(:infeed), carton: line.Carton { number: 1, product: "x" }, lane: 0 }
   began = Entry.began(small_plan())
-  entries: List<Entry> = match each(0..5) {
+  entries: List<Entry> = match each(0..6) {
     0 => []
     1 => [began, began]
     2 => [began, :heard(:done(1))]
     3 => [began, :started([move])]
+    4 => [began, :resumed(Amendments { lifted: [1] })]
     else => [began, :heard(:carton(1, "x")), :heard(:carton(1, "y")), :started([move])]
   }
 

@@ -9,6 +9,15 @@ pub type Device = conveyor | robot(Robot)
 // A job's number is how the equipment tells a repeated command from a new one.
 pub data Job { number: Int, move: Move }
 
+// Why a carton can't have been lifted.
+pub table Obstacle | message: LogLine {
+  unscanned        | "it hasn't been scanned"
+  stacked          | "it's on a pallet"
+  moving           | "it's in a move that's underway"
+}
+
+pub data CantLift { carton: Int, obstacle: Obstacle }
+
 pub type Jobs {
   pub readonly line: Line,
   pub readonly underway: List<Job>,
@@ -18,6 +27,9 @@ pub type Jobs {
 
   // Each move underway stays possible, in whatever order the others finish.
   claim every job in @underway { @line.allows(job.move) and job.number <= @started }
+
+  // A lifted carton is never moved.
+  claim every job in @underway { not @line.lifted.has(job.move.carton) }
 
   // No two jobs share a number, a device or a carton.
   claim every i, first in @underway {
@@ -69,6 +81,39 @@ pub fn Jobs.start(edit self, move: Move) -> Job {
   job = Job { number: @started, move }
   @underway.push(job)
   job
+}
+
+// Lifting a carton again changes nothing.
+pub fn Jobs.lift(edit self, number: Int) {
+  claim fails == not can_lift(old self, number)
+  claim @underway == old @underway and @started == old @started
+  claim @line.scanned == old @line.scanned
+  claim @line.pallet_a == old @line.pallet_a and @line.pallet_b == old @line.pallet_b
+  claim if fails or (old @line).is_lifted(number) { self == old self }
+  claim if succeeds {
+    every other: Int {
+      @line.is_lifted(other) == (other == number or (old @line).is_lifted(other))
+    }
+  }
+
+  if not 1 <= number <= @line.scanned.size {
+    fail CantLift { carton: number, obstacle: :unscanned }
+  }
+
+  carton = @line.scanned[number - 1]
+  if @line.is_on_a_pallet(carton) { fail CantLift { carton: number, obstacle: :stacked } }
+  if @underway.any(job => job.move.carton == carton) {
+    fail CantLift { carton: number, obstacle: :moving }
+  }
+
+  if not @line.lifted.has(carton) { @line.lift(carton) }
+}
+
+pub spec fn can_lift(jobs: Jobs, number: Int) -> Bool {
+  jobs.line.scanned.any(carton => carton.number == number)
+    and jobs.line.pallet_a.cartons.all(carton => carton.number != number)
+    and jobs.line.pallet_b.cartons.all(carton => carton.number != number)
+    and jobs.underway.all(job => job.move.carton.number != number)
 }
 
 // Forgets a job whose command was never sent.

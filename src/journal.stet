@@ -1,8 +1,9 @@
 // Keeps a run's history in its state file, and starts a run from the history that's there.
 import bytes
 import io
-import ./coordinator { Coordinator }
+import ./coordinator { Amendments, Coordinator }
 import ./history { Entry }
+import ./jobs { CantLift }
 import ./plan { Plan }
 import ./retries { Patience }
 import ./state_file { StateFile }
@@ -15,7 +16,14 @@ pub type Journal {
   unsaved: List<u8> = [],
 }
 
-pub type Refusal = not_a_state_file | damaged | in_use | unwritable(io.Error) | other_plan
+pub type Refusal =
+  | not_a_state_file
+  | damaged
+  | in_use
+  | unwritable(io.Error)
+  | other_plan
+  | nothing_to_resume
+  | cant_lift(CantLift)
 
 pub Refusal is Shown {
   fn text(self) -> LogLine {
@@ -25,16 +33,26 @@ pub Refusal is Shown {
       :in_use => "the state file is in use by another run"
       :unwritable(e) => "the state file can't be written: {e}"
       :other_plan => "the plan differs from the saved run's"
+      :nothing_to_resume => "--lift needs a saved run to resume"
+      :cant_lift(e) => "carton {e.carton} can't be lifted: {e.obstacle.message}"
     }
   }
 }
 
-pub fn begin(path: Path?, plan: Plan, patience: Patience) -> (Coordinator, Journal) fails Refusal {
+pub fn begin(
+  path: Path?,
+  plan: Plan,
+  patience: Patience,
+  amendments: Amendments,
+) -> (Coordinator, Journal) fails Refusal {
   claim if succeeds { result.0.jobs.line.plan == plan }
 
+  if path is none and amendments != Amendments {} { fail Refusal.nothing_to_resume }
   state = path else return (Coordinator(plan, patience), Journal { file: none })
-  begin_from(state, plan, patience) catch e {
+  begin_from(state, plan, patience, amendments) catch e {
     fail match e {
+      Refusal(refusal) => refusal
+      CantLift(why) => Refusal.cant_lift(why)
       state_file.Flaw(:not_a_state_file) => Refusal.not_a_state_file
       state_file.Flaw(:damaged) | history.Mismatch(:impossible) => Refusal.damaged
       history.Mismatch(:other_plan) => Refusal.other_plan
@@ -44,17 +62,28 @@ pub fn begin(path: Path?, plan: Plan, patience: Patience) -> (Coordinator, Journ
   }
 }
 
-fn begin_from(path: Path, plan: Plan, patience: Patience) -> (Coordinator, Journal) {
+fn begin_from(
+  path: Path,
+  plan: Plan,
+  patience: Patience,
+  amendments: Amendments,
+) -> (Coordinator, Journal) {
   is_resumed = io.exists(path)
-  if not is_resumed { state_file.create(path, bytes.encode(Entry.began(plan))) }
+  if not is_resumed {
+    if amendments != Amendments {} { fail Refusal.nothing_to_resume }
+    state_file.create(path, bytes.encode(Entry.began(plan)))
+  }
 
   (opened, saved) = state_file.open(path)
   entries = history.decode(saved) else fail state_file.Flaw.damaged
-  run = history.replay(entries, plan, patience, Clock.monotonic())
+  now = Clock.monotonic()
+  run = history.replay(entries, plan, patience, now).resume(amendments, now)
 
   var file = opened
-  if is_resumed { file.add(bytes.encode(Entry.resumed)) }
-  (run.resume(Clock.monotonic()), Journal { file, is_resumed })
+  if is_resumed { file.add(bytes.encode(Entry.resumed(amendments))) }
+
+  // The timers start again here, since all that may have taken a while.
+  (run.resume(Amendments {}, Clock.monotonic()), Journal { file, is_resumed })
 }
 
 pub fn Journal.note(edit self, entry: Entry) {

@@ -27,6 +27,7 @@ pub type Line {
   pub readonly recirculation: Queue,
   pub readonly pallet_a: Pallet,
   pub readonly pallet_b: Pallet,
+  pub readonly lifted: List<Carton>,  // taken off the line by the operator
 }
   // The capacities and orders below are the operator's, from start to end.
   claim every method { @plan == old @plan }
@@ -42,7 +43,8 @@ pub type Line {
 
   claim is_stacked_in_order(@pallet_a) and is_stacked_in_order(@pallet_b)
 
-  // Each carton that was scanned is in exactly one place, and no other carton is anywhere.
+  // Each carton that was scanned is in exactly one place or lifted, and no other carton is
+  // anywhere.
   claim every index, carton in @scanned { carton.number == index + 1 }
   claim every carton: Carton {
     copies(carton, @infeed)
@@ -50,6 +52,7 @@ pub type Line {
         + copies(carton, @recirculation.cartons)
         + copies(carton, @pallet_a.cartons)
         + copies(carton, @pallet_b.cartons)
+        + copies(carton, @lifted)
       == if @scanned.has(carton) { 1 } else { 0 }
   }
 
@@ -79,6 +82,7 @@ pub fn Line.new(plan: Plan) -> Line {
     recirculation: Queue { capacity: plan.recirculation.capacity },
     pallet_a: Pallet { order: plan.order(:a) },
     pallet_b: Pallet { order: plan.order(:b) },
+    lifted: [],
   }
 }
 
@@ -118,6 +122,7 @@ pub spec fn is_scanned(before: Line, product: Product, after: Line) -> Bool {
     and after.recirculation == before.recirculation
     and after.pallet_a == before.pallet_a
     and after.pallet_b == before.pallet_b
+    and after.lifted == before.lifted
 }
 
 pub fn Line.scan(edit self, product: Product) {
@@ -214,6 +219,7 @@ spec fn is_stacked_on(pallet: Pallet, carton: Carton, position: Size, after: Pal
 
 pub spec fn is_made(before: Line, move: Move, after: Line) -> Bool {
   after.scanned == before.scanned
+    and after.lifted == before.lifted
     and (is_conveyed(before, move, after) or is_picked(before, move, after))
 }
 
@@ -230,4 +236,29 @@ pub fn Line.apply(edit self, move: Move) {
     :pick(:a, _) => @pallet_a.cartons.push(lane.remove(0))
     :pick(:b, _) => @pallet_b.cartons.push(lane.remove(0))
   }
+}
+
+pub fn Line.is_lifted(self, number: Int) -> Bool { @lifted.any(carton => carton.number == number) }
+
+pub fn Line.is_on_a_pallet(self, carton: Carton) -> Bool {
+  @pallet_a.cartons.has(carton) or @pallet_b.cartons.has(carton)
+}
+
+// Records that the operator has taken a carton off a lane, the loop or the infeed.
+pub fn Line.lift(edit self, carton: Carton) {
+  proved require @scanned.has(carton) and not @is_on_a_pallet(carton) and not @lifted.has(carton)
+  claim @lifted == old @lifted + [carton] and @scanned == old @scanned
+  claim @pallet_a == old @pallet_a and @pallet_b == old @pallet_b
+
+  // Those behind it close up, and keep their order.
+  claim @infeed == (old @infeed).filter(each => each != carton)
+  claim @recirculation.cartons == (old @recirculation).cartons.filter(each => each != carton)
+  claim every index, lane in @lanes {
+    lane.cartons == (old @lanes)[index].cartons.filter(each => each != carton)
+  }
+
+  @infeed.retain(each => each != carton)
+  @recirculation.cartons.retain(each => each != carton)
+  for edit lane in @lanes { lane.cartons.retain(each => each != carton) }
+  @lifted.push(carton)
 }

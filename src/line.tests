@@ -28,3 +28,10 @@ test "a robot only takes a front carton, for the next position in its order" {
   expect not can(line, :pick(:b, 0), 0)
   expect not line.allows(Move { action: :pick(:b, 0), carton: line.lanes[1].cartons[1], lane: 1 })
 }
+
+test "those behind a lifted carton close up, wherever it was" {
+  var line = line_of(plan_of([3], 3, "", ""), ["xxx"], recirculating: "xxx", infeed: "xxx")
+  for number in [8, 1, 5] { line.lift(line.scanned[number - 1]) }
+  expect numbers(line.recirculation.cartons) == [2, 3] and numbers(line.lanes[0].cartons) == [4, 6]
+  expect numbers(line.infeed) == [7, 9] and numbers(line.lifted) == [8, 1, 5]
+}

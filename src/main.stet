@@ -1,4 +1,4 @@
-// palletizer PLAN [--timeout DURATION] [--attempts N] [--state FILE]
+// palletizer PLAN [--timeout DURATION] [--attempts N] [--state FILE] [--lift N]...
 //
 // Commands go to the equipment on standard output, and its messages come on standard input. All
 // that's for the operator goes to standard error.
@@ -9,6 +9,7 @@ must only panic explicitly
 import cli
 import io
 import sockets
+import ./coordinator { Amendments }
 import ./journal
 import ./link
 import ./plan
@@ -21,10 +22,11 @@ data Options {
   timeout: Timeout = 30s,  // how long to wait for a confirmation
   attempts: Attempts = 3,  // how many times to send a command before giving up
   state: cli.File?,        // keep the run's record in FILE, and resume from it if it exists
+  lift: List<Int>,         // carton N has been taken off the line since the saved run
 }
 
 Options is cli.Cli {
-  plan as "PLAN", timeout as "--timeout DURATION", state as "--state FILE"
+  plan as "PLAN", timeout as "--timeout DURATION", state as "--state FILE", lift as "--lift N"
 }
 
 fn main() -> u8 {
@@ -34,8 +36,9 @@ fn main() -> u8 {
   }
 
   patience = Patience { timeout: options.timeout, attempts: options.attempts }
+  amendments = Amendments { lifted: options.lift }
   sockets.receive_signals([:int, :term, :hup], signals => {
-    (start, history) = journal.begin(options.state?.path(), chosen, patience) catch e {
+    (start, history) = journal.begin(options.state?.path(), chosen, patience, amendments) catch e {
       return io.report(2, "palletizer: can't start: {e}")
     }
 

@@ -54,6 +54,11 @@ pub fn account(plan: Plan, run: Coordinator, outcome: Outcome, is_unsaved: Bool)
 
   lines.push("loop: {listing(jobs, doubtful, jobs.line.recirculation.cartons)}")
   lines.push("infeed: {listing(jobs, doubtful, jobs.line.infeed)}")
+  if not jobs.line.lifted.is_empty() {
+    lifted = jobs.line.lifted.sorted_by(carton => carton.number)
+    lines.push("lifted: {lifted.map(carton => "{carton.number} {carton.product}").join(", ")}")
+  }
+
   if run.batch_size is some(total) and total > jobs.line.scanned.size {
     lines.push("unscanned: {total - jobs.line.scanned.size}")
   }

@@ -250,3 +250,83 @@ test "a carton that's reported during a save isn't acknowledged until it's saved
     expect session.output_after(1s) == "seen 2\n"
   })
 }
+
+// Confirms each move at once, until the run has no more to send.
+fn Session.work_through(edit self, scans: Str) {
+  var output = @say(scans)
+  loop {
+    moves = output.lines().filter(line => not line.starts_with("seen"))
+    if moves.is_empty() { return }
+    output = @say(moves.map(line => "done {line.words().list()[1]}\n").join(""))
+  }
+}
+
+test "a jam is cleared by lifting cartons" with scenarios {
+  with_plan(plan_text(lane: 1, loop_capacity: 1, layer: `"x"`), () => {
+    var session = Session()
+    session.work_through("carton 1 s\ncarton 2 s\ncarton 3 s\ncarton 4 x\nend 4\n")
+    expect session.has_ended(1, "jammed: ")
+
+    session = Session("--lift 2 --lift 1")
+    session.work_through("")
+    expect session.process.exit_code() == 0 and session.process.stderr() == """
+      complete: both pallets are stacked
+      pallet a (complete): 4 x
+      pallet b (complete): empty
+      lane 1: empty
+      loop: 3 s
+      infeed: empty
+      lifted: 1 s, 2 s
+      diversions: 1
+
+      """
+    expect run_command("plan --state run --lift 3 --lift 1").stderr
+      .contains("loop: empty\ninfeed: empty\nlifted: 1 s, 2 s, 3 s\n")
+  })
+}
+
+test "a batch is short if its only needed carton was lifted" with scenarios {
+  with_plan(scene: () => {
+    expect run_command("plan --state run", input: "carton 1 x\nend 1\nstop\n").exit_code == 4
+    expect run_command("plan --state run --lift 1").stderr.starts_with("short: ")
+  })
+}
+
+test "a carton that's unscanned, moving or stacked can't be lifted" with scenarios {
+  with_plan(scene: () => {
+    picking().kill()
+    lift = "plan --state run --lift"
+    expect_refusal("{lift} 1", "carton 1 can't be lifted: it's in a move that's underway")
+    for number in [0, 2] {
+      expect_refusal("{lift} {number}", "carton {number} can't be lifted: it hasn't been scanned")
+    }
+
+    var session = Session()
+    session.finish()
+    expect_refusal("{lift} 1", "carton 1 can't be lifted: it's on a pallet")
+  })
+}
+
+test "amendments need a saved run" with scenarios {
+  with_plan(scene: () => {
+    expect_refusal("plan --lift 1 {each("", "--state run")}", "--lift needs a saved run to resume")
+  })
+}
+
+test "lifting a doubtful carton lets the run go on, and needn't be given again" with scenarios {
+  with_plan(scene: () => {
+    var session = picking()
+    _ = session.say("carton 2 soap\ncarton 2 bleach\n")
+    session.kill()
+
+    // The move that was underway is seen through, and no other starts.
+    session = Session()
+    expect session.say("carton 3 y\ndone 2\n") == "seen 3\n"
+    expect session.has_ended(3, "contradicted: ")
+
+    expect run_command("plan --state run --lift 2", input: "stop\n").exit_code == 4
+    session = Session()
+    session.work_through("carton 2 tea\n")
+    expect session.has_ended(0, "1 x, 3 y\n") and session.has_ended(0, "lifted: 2 soap\n")
+  })
+}
