@@ -23,7 +23,10 @@ pub type Disagreement =
   | outside_batch(carton: Size)
 
 // What the operator has done since the last run ended.
-pub data Amendments { lifted: List<Int> = [] }
+pub data Amendments {
+  lifted: List<Int> = [],
+  has_more: Bool = false,  // Cartons are being added at the back of the infeed.
+}
 
 pub type Outcome = ended(Ending) | halted(Halt) | unconfirmed
 
@@ -251,7 +254,7 @@ pub fn Coordinator.resume(take self, amendments: Amendments, now: MonotonicTime)
       and result.jobs.underway == old @jobs.underway
       and result.jobs.started == old @jobs.started
       and result.diversions == old @diversions
-      and result.batch_size == old @batch_size
+      and result.batch_size == if amendments.has_more { none } else { old @batch_size }
   }
 
   claim if succeeds and amendments.lifted.is_empty() { result.jobs == old @jobs }
@@ -262,13 +265,18 @@ pub fn Coordinator.resume(take self, amendments: Amendments, now: MonotonicTime)
     }
   }
 
-  // Only disagreements about a lifted carton's product are dropped. A stop or a lost link is too.
+  // Only the disagreements that the operator has settled are dropped.
   claim if succeeds {
     result.disagreements.keys() == (old @disagreements).keys().filter(disagreement => {
-      not (disagreement is :product(carton, _, _) and amendments.lifted.has(carton))
+      if disagreement is :product(carton, _, _) {
+        not amendments.lifted.has(carton)
+      } else {
+        not amendments.has_more
+      }
     })
   }
 
+  // A stop or a lost link doesn't carry over.
   claim if succeeds { result.halt is none or result.halt == :contradicted }
 
   // Each move underway counts as sent once, now, and each carton on the loop as just diverted.
@@ -285,7 +293,7 @@ pub fn Coordinator.resume(take self, amendments: Amendments, now: MonotonicTime)
   Coordinator {
     jobs: before,
     diversions,
-    batch_size,
+    batch_size: size,
     disagreements: heard,
     retries: timers,
     travel_time,
@@ -297,6 +305,7 @@ pub fn Coordinator.resume(take self, amendments: Amendments, now: MonotonicTime)
   disagreements.retain(disagreement => not amendments.settles(disagreement))
   for job in jobs.underway { retries.start(job.number, now) }
 
+  batch_size = if amendments.has_more { none } else { size }
   halt: Halt? = if disagreements.is_empty() { none } else { :contradicted }
   back_at = List.filled(jobs.line.recirculation.cartons.size, now + travel_time)
   Coordinator { jobs, halt, diversions, batch_size, disagreements, retries, travel_time, back_at }
@@ -305,7 +314,7 @@ pub fn Coordinator.resume(take self, amendments: Amendments, now: MonotonicTime)
 fn Amendments.settles(self, disagreement: Disagreement) -> Bool {
   match disagreement {
     :product(carton, _, _) => @lifted.has(carton)
-    :batch_size(_, _) | :outside_batch(_) => false
+    :batch_size(_, _) | :outside_batch(_) => @has_more
   }
 }
 

@@ -16,6 +16,7 @@ type Step =
   | stop
   | restart
   | lift(Number)
+  | more
 
 fn expect_same_record(run: Coordinator, other: Coordinator) {
   (line, other_line) = (run.jobs.line, other.jobs.line)
@@ -41,13 +42,14 @@ test "a replay gives back the record, whatever was heard and however often it wa
       :end(total) => :end(total)
       :done(index) => :done(run.jobs.underway.get(index % 2)?.number else index)
       :stop => :stop
-      :restart | :lift(_) => none
+      :restart | :lift(_) | :more => none
     }
 
     if message is some(heard) {
       if run.receive(heard, now) { bytes.encode_to(Entry.heard(heard), edit saved) }
     } else {
-      amendments = Amendments { lifted: if step is :lift(number) { [number] } else { [] } }
+      lifted: List<Int> = if step is :lift(number) { [number] } else { [] }
+      amendments = Amendments { lifted, has_more: step is :more }
       run = run.resume(amendments, now) catch _ { continue }
       bytes.encode_to(Entry.resumed(amendments), edit saved)
       expect run.halt == if run.disagreements.is_empty() { none } else { :contradicted }

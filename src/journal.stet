@@ -33,7 +33,7 @@ pub Refusal is Shown {
       :in_use => "the state file is in use by another run"
       :unwritable(e) => "the state file can't be written: {e}"
       :other_plan => "the plan differs from the saved run's"
-      :nothing_to_resume => "--lift needs a saved run to resume"
+      :nothing_to_resume => "--lift and --more need a saved run to resume"
       :cant_lift(e) => "carton {e.carton} can't be lifted: {e.obstacle.message}"
     }
   }

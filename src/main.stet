@@ -1,4 +1,4 @@
-// palletizer PLAN [--timeout DURATION] [--attempts N] [--state FILE] [--lift N]...
+// palletizer PLAN [--timeout DURATION] [--attempts N] [--state FILE] [--lift N]... [--more]
 //
 // Commands go to the equipment on standard output, and its messages come on standard input. All
 // that's for the operator goes to standard error.
@@ -23,6 +23,7 @@ data Options {
   attempts: Attempts = 3,  // how many times to send a command before giving up
   state: cli.File?,        // keep the run's record in FILE, and resume from it if it exists
   lift: List<Int>,         // carton N has been taken off the line since the saved run
+  more: Bool,              // cartons are being added to the saved run's batch
 }
 
 Options is cli.Cli {
@@ -36,7 +37,7 @@ fn main() -> u8 {
   }
 
   patience = Patience { timeout: options.timeout, attempts: options.attempts }
-  amendments = Amendments { lifted: options.lift }
+  amendments = Amendments { lifted: options.lift, has_more: options.more }
   sockets.receive_signals([:int, :term, :hup], signals => {
     (start, history) = journal.begin(options.state?.path(), chosen, patience, amendments) catch e {
       return io.report(2, "palletizer: can't start: {e}")

@@ -309,7 +309,8 @@ test "a carton that's unscanned, moving or stacked can't be lifted" with scenari
 
 test "amendments need a saved run" with scenarios {
   with_plan(scene: () => {
-    expect_refusal("plan --lift 1 {each("", "--state run")}", "--lift needs a saved run to resume")
+    arguments = "plan {each("--lift 1", "--more")} {each("", "--state run")}"
+    expect_refusal(arguments, "--lift and --more need a saved run to resume")
   })
 }
 
@@ -328,5 +329,93 @@ test "lifting a doubtful carton lets the run go on, and needn't be given again" 
     session = Session()
     session.work_through("carton 2 tea\n")
     expect session.has_ended(0, "1 x, 3 y\n") and session.has_ended(0, "lifted: 2 soap\n")
+  })
+}
+
+test "a short batch is made up with more cartons" with scenarios {
+  with_plan(scene: () => {
+    for scans in ["carton 1 x\nend 1\n", ""] {
+      var session = Session()
+      session.work_through(scans)
+      expect session.has_ended(1, "short: ") and session.has_ended(1, "pallet a (needs y): 1 x\n")
+    }
+
+    // It's saved at once, so it needn't be given again after a kill.
+    var session = Session("--more")
+    expect session.output_after(1s) == ""
+    if each(true, false) {
+      session.kill()
+      session = Session()
+    }
+
+    session.work_through("carton 2 y\nend 2\n")
+    expect session.has_ended(0, "pallet a (complete): 1 x, 2 y\n")
+  })
+}
+
+test "adding cartons settles every disagreement but one about a product" with scenarios {
+  with_plan(scene: () => {
+    input = "carton 1 x\nend 1\ncarton 2 y\ncarton 1 z\ncarton 0 x\nend 2\n"
+    expect run_command("plan --state run", input: input).exit_code == 3
+    expect run_command("plan --state run --more").stderr
+      .starts_with("{contradicted}  carton 1 was x, then z\npallet a")
+  })
+}
+
+const contradicted = "contradicted: the scanner's reports disagree\n"
+
+const three_carton_plan = `
+  {
+    "lanes": [2, 2],
+    "recirculation": {"capacity": 3, "travel_ms": 0},
+    "pallets": {"a": [["tea", "eggs"]], "b": [["cola"]]}
+  }
+  `
+
+// The same plan, in another layout.
+const packed_plan = `
+  {"pallets":{"b":[["cola"]],"a":[["tea","eggs"]]},
+   "lanes":[2,2],"recirculation":{"travel_ms":0,"capacity":3}}
+  `
+
+// Runs a command that moves nothing, and checks its whole report.
+fn expect_report(arguments: Str, input: Str, code: Int, headline: Str, infeed: Str) {
+  places = """
+    pallet a (needs tea): empty
+    pallet b (needs cola): empty
+    lane 1: empty
+    lane 2: empty
+    loop: empty
+    """
+  report = "{headline}{places}\ninfeed: {infeed}\ndiversions: 0\n"
+  expect run_command(arguments, input: input) == CommandResult { exit_code: code, stderr: report }
+}
+
+test "one record is carried through stops, contradictions, amendments and refusals" with scenarios {
+  with_plan(three_carton_plan, () => {
+    write_file("packed", packed_plan)
+    write_file("other", three_carton_plan.replace(`"tea", "eggs"`, `"tea"], ["eggs"`))
+    stopped = "stopped: every move that was underway has finished\n"
+    input = "carton 1 tea\ncarton 2 soap\ncarton 3 cola\nend 4\nstop\n"
+    expect_report("plan --state run", input, 4, stopped, "1 tea, 2 soap, 3 cola\nunscanned: 1")
+
+    both = "{contradicted}  carton 2 was soap, then bleach\n  batch size was 4, then 5\n"
+    doubted = "1 tea, 2 soap (doubtful), 3 cola"
+    clash = "carton 4 eggs\ncarton 2 bleach\nend 5\n"
+    expect_report("plan --state run", clash, 3, both, "{doubted}, 4 eggs")
+    expect_report("plan --state run --lift 4", "", 3, both, "{doubted}\nlifted: 4 eggs")
+    expect_refusal(
+      "plan --state run --lift 1 --lift 9",
+      "carton 9 can't be lifted: it hasn't been scanned",
+    )
+
+    left = "1 tea, 3 cola, 5 eggs\nlifted: 2 soap, 4 eggs\nunscanned: 1"
+    added = "carton 2 bleach\ncarton 5 eggs\nend 6\nstop\n"
+    expect_report("packed --state run --lift 4 --lift 2 --more", added, 4, stopped, left)
+    expect_refusal("other --state run --lift 3", "the plan differs from the saved run's")
+    expect_refusal("plan --state other", "the file given to --state isn't a state file")
+
+    disconnected = "disconnected: the link to the equipment was lost\n"
+    expect_report("plan --state run", "", 3, disconnected, left)
   })
 }
