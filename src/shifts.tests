@@ -1,7 +1,9 @@
 // Runs the real main for a whole batch, against equipment that's slow and loses messages.
 import json
 import random
-import server/scenarios { start_command, wait }
+import server/scenarios {
+  DiskFault, HostProcess, power_loss, run_command, set_disk_fault, start_command, wait,
+}
 import ./main as program
 import ./plant { Plant, Setup }
 
@@ -277,4 +279,98 @@ test "one carton that comes early costs at most one diversion" (seed: u64) with 
   pallets = orders.map(order => order.map(product => List.filled(1, product)))
   shift = run_shift(Setup { ..random_setup(edit rng), pallets, batch }, seed)
   expect shift.outcome == "complete" and shift.diversions <= 1
+}
+
+// A batch that's worked by one run after another, on the same equipment and the same state file.
+type Relay { floor: Plant, process: HostProcess, heard: Size = 0 }
+
+const with_state = "plan --timeout 500ms --attempts {attempts} --state run"
+
+fn Relay.new(setup: Setup, seed: u64) -> Relay {
+  Relay { floor: Plant(setup, seed), process: start_command(with_state) }
+}
+
+fn Relay.is_over(self) -> Bool { @process.exit_code() is some(0 | 1) }
+
+// Lets one tick pass, and resumes a run that has ended too soon. The equipment goes on meanwhile.
+fn Relay.advance(edit self) {
+  has_ended = @process.exit_code() is not none
+  arriving = @floor.advance()
+  if not has_ended { @process.type_text(arriving) }
+  wait(plant.tick)
+  output = @process.stdout()
+  for line in output[replace(edit @heard, output.size)..].lines() { @floor.hear(line) }
+
+  if has_ended and not @is_over() {
+    // Only a disk that fails is a reason to refuse a start.
+    log = @process.stderr()
+    is_disk_at_fault = log.contains("can't be written: ") or log.contains(`the plan: "plan": `)
+    expect @process.exit_code() != 2 or is_disk_at_fault
+    @process = start_command(with_state)
+    @heard = 0
+  }
+}
+
+// Works the batch to its end, and returns the report of one more run, which only has what was
+// saved.
+fn Relay.finish(edit self, setup: Setup) -> Text {
+  var ticks = 0
+  while not @is_over() {
+    ticks += 1
+    expect ticks < 10_000
+    @advance()
+  }
+
+  power_loss()
+  again = run_command(with_state)
+  expect again.exit_code == 0 and again.stdout == ""
+  check_report(setup, @floor, again.stderr)
+  again.stderr
+}
+
+// With a slow disk, runs often end in the middle of a save.
+test "a batch is stacked, however often and however its runs are cut off" (seed: u64)
+    with scenarios {
+  var rng = random.new(seed)
+  setup = Setup { ..random_setup(edit rng), loop_capacity: 15 }
+  scenarios.run(program.main, autostart: false, files: [("plan", plan_file(setup).bytes)], () => {
+    var relay = Relay(setup, seed)
+    for _ in 0..12 {
+      fault = [DiskFault.ok, :slow(70ms), :slow(130ms), :full, :error_after(rng.below(12))]
+      set_disk_fault(fault[rng.below(5)], optional: true)
+      for _ in 0..1 + rng.below(20) { relay.advance() }
+      if relay.process.exit_code() is not none { continue }
+      match rng.below(4) {
+        0 => relay.process.signal(:kill)
+        1 => power_loss()
+        2 => relay.process.signal(:term)
+        else => relay.process.close_output()
+      }
+    }
+
+    set_disk_fault(:ok)
+    report = relay.finish(setup)
+    expect report.starts_with("complete: ") and relay.process.stderr().ends_with(report)
+  })
+}
+
+test "a crash, a power cut or a disk error at any write loses nothing" with scenarios {
+  setup = Setup {
+    lane_capacities: [1],
+    loop_capacity: 2,
+    pallets: [[["x"]], [["y"]]],
+    batch: ["s", "y", "x"],
+    scanner_reach: 2,
+    loss_percent: 0,
+  }
+
+  scenarios.run(program.main, autostart: false, files: [("plan", plan_file(setup).bytes)], () => {
+    var relay = simulate(() => {
+      var started = Relay(setup, 1)
+      for _ in 0..60 { started.advance() }
+      started
+    })
+
+    expect relay.finish(setup).starts_with("complete: ") and relay.floor.diversions == 1
+  })
 }
