@@ -1,10 +1,13 @@
 #!/usr/bin/env python3
-"""Runs the built program, $PROGRAM, over real pipes: a large batch, signals and stalled readers."""
+"""Runs the built program, $PROGRAM, over real pipes: large batches, kills, signals and stalls."""
+import contextlib
 import json
 import os
 import random
+import resource
 import signal
 import subprocess
+import threading
 import time
 from collections import deque
 
@@ -29,6 +32,11 @@ def say(process, text):
     process.stdin.flush()
 
 
+def say_if_alive(process, text):
+    with contextlib.suppress(BrokenPipeError):
+        os.write(process.stdin.fileno(), text.encode())
+
+
 def fill(pipe):
     """Fills a pipe, as a backlog of unread lines would, and returns how many bytes that took."""
     size = 0
@@ -46,7 +54,7 @@ def expect_ending(process, code, text):
     assert actual == code and text in report, (actual, report[:500])
 
 
-def large_batch(size=10_000, lane_count=12, lane_capacity=8, loop_capacity=1000):
+def large_batch(*options, size=10_000, lane_count=12, lane_capacity=8, loop_capacity=1000):
     rng = random.Random(1)
     batch = [f"p{rng.randrange(40)}" for _ in range(size)]
     orders = {"a": batch[0::2], "b": batch[1::2]}
@@ -54,7 +62,7 @@ def large_batch(size=10_000, lane_count=12, lane_capacity=8, loop_capacity=1000)
         batch[at:at + 200] = rng.sample(batch[at:at + 200], len(batch[at:at + 200]))
     layers = [[order[at:at + 10] for at in range(0, len(order), 10)] for order in orders.values()]
 
-    process = start([lane_capacity] * lane_count, loop_capacity, *layers)
+    process = start([lane_capacity] * lane_count, loop_capacity, *layers, *options)
     say(process, "".join(f"carton {n} {p}\n" for n, p in enumerate(batch, 1)) + f"end {size}\n")
     infeed, loop = deque(range(1, size + 1)), deque()
     lanes = [deque() for _ in range(lane_count)]
@@ -77,6 +85,72 @@ def large_batch(size=10_000, lane_count=12, lane_capacity=8, loop_capacity=1000)
         assert [batch[carton - 1] for carton in cartons] == orders[robot]
         listing = ", ".join(f"{carton} {batch[carton - 1]}" for carton in cartons)
         expect_ending(process, 0, f"pallet {robot} (complete): {listing}\n")
+
+
+def batch_that_is_killed_again_and_again(size=300):
+    """The equipment makes each numbered move once, and repeats the reports that weren't seen."""
+    rng = random.Random(1)
+    order = [f"p{rng.randrange(10)}" for _ in range(size)]
+    batch = [p for at in range(0, size, 10) for p in rng.sample(order[at:at + 10], 10)]
+    infeed, loop, lanes, stacked = deque(range(1, size + 1)), deque(), [deque(), deque()], []
+    made, seen, code, kills = {}, 0, None, -1
+    while code != 0:
+        kills += 1
+        options = ["--state", "killed", "--timeout", "20ms", "--attempts", "1000"]
+        process = start([3, 3], size, [order], [], *options)
+        killer = threading.Timer(rng.uniform(0, 0.05 + kills * 0.01), process.kill)
+        killer.start()
+        reports = "".join(f"carton {n + 1} {batch[n]}\n" for n in range(seen, size))
+        say_if_alive(process, f"{reports}end {size}\n")
+        for line in process.stdout:
+            words = line.split()
+            if words[0] == "seen":
+                seen = size if words[1] == "all" else int(words[1])
+                continue
+            if words[1] not in made:
+                made[words[1]] = line
+                carton, lane = int(words[3]), lanes[int(words[5]) - 1]
+                assert {"feed": infeed, "recall": loop}.get(words[0], lane).popleft() == carton
+                {"pick": stacked, "divert": loop}.get(words[0], lane).append(carton)
+            assert made[words[1]] == line
+            say_if_alive(process, f"done {words[1]}\n")
+        code = process.wait(60)
+        killer.cancel()
+        assert code in (0, -signal.SIGKILL)
+
+    assert [batch[carton - 1] for carton in stacked] == order
+    listing = ", ".join(f"{carton} {batch[carton - 1]}" for carton in stacked)
+    expect_ending(process, 0, f"pallet a (complete): {listing}\n")
+    diversions = sum(line.startswith("divert") for line in made.values())
+    expect_ending(process, 0, f"diversions: {diversions}\n")
+
+
+def state_file_that_is_in_use_and_then_cannot_grow():
+    def start_saving():
+        return start([2], 1, [["x"]], [], "--state", "limited")
+
+    first = start_saving()
+    say(first, "carton 1 x\n")
+    assert first.stdout.readline() == "seen 1\n"
+    assert first.stdout.readline() == "feed 1 carton 1 lane 1\n"
+    expect_ending(start_saving(), 2, "the state file is in use by another run\n")
+
+    first.kill()
+    first.wait(60)
+    second = start([2], 1, [["x"]], [], "--state", "limited", log=subprocess.PIPE)
+    say(second, "carton 1 x\n")
+    assert second.stdout.readline() == "seen 1\n"
+    limit = os.path.getsize("limited") + 1
+    resource.prlimit(second.pid, resource.RLIMIT_FSIZE, (limit, limit))
+    say(second, "done 1\n")
+    assert second.stdout.read() == "" and second.wait(60) == 3
+    assert "\nunsaved: the state file can't be written\n" in second.stderr.read()
+
+    third = start_saving()
+    say(third, "done 1\n")
+    assert third.stdout.readline() == "pick 2 carton 1 lane 1 robot a layer 1 slot 1\n"
+    say(third, "done 2\n")
+    expect_ending(third, 0, "complete: ")
 
 
 def scanner_that_changes_every_carton(size=100_000):
@@ -167,6 +241,8 @@ def commands_are_sent_before_they_are_logged():
 if __name__ == "__main__":
     signal.alarm(120)  # A read of a line that never comes fails the script.
     large_batch()
+    batch_that_is_killed_again_and_again()
+    state_file_that_is_in_use_and_then_cannot_grow()
     scanner_that_changes_every_carton()
     signal_during_a_move()
     equipment_that_stops_reading()
