@@ -250,7 +250,8 @@ pub fn Coordinator.resume(take self, amendments: Amendments, now: MonotonicTime)
 
   // No carton is lost, and the moves keep their numbers.
   claim if succeeds {
-    result.jobs.line.scanned == old @jobs.line.scanned
+    result.jobs.line.plan == old @jobs.line.plan
+      and result.jobs.line.scanned == old @jobs.line.scanned
       and result.jobs.underway == old @jobs.underway
       and result.jobs.started == old @jobs.started
       and result.diversions == old @diversions
@@ -267,13 +268,8 @@ pub fn Coordinator.resume(take self, amendments: Amendments, now: MonotonicTime)
 
   // Only the disagreements that the operator has settled are dropped.
   claim if succeeds {
-    result.disagreements.keys() == (old @disagreements).keys().filter(disagreement => {
-      if disagreement is :product(carton, _, _) {
-        not amendments.lifted.has(carton)
-      } else {
-        not amendments.has_more
-      }
-    })
+    result.disagreements.keys()
+      == (old @disagreements).keys().filter(each => is_still_open(each, amendments))
   }
 
   // A stop or a lost link doesn't carry over.
@@ -300,22 +296,41 @@ pub fn Coordinator.resume(take self, amendments: Amendments, now: MonotonicTime)
     ..,
   } = take self
 
-  var jobs = before, disagreements = heard, retries = Retries(timers.patience)
+  var jobs = before, retries = Retries(timers.patience)
   for number in amendments.lifted { jobs.lift(number) }
-  disagreements.retain(disagreement => not amendments.settles(disagreement))
   for job in jobs.underway { retries.start(job.number, now) }
 
+  disagreements = amendments.unsettled(heard)
   batch_size = if amendments.has_more { none } else { size }
   halt: Halt? = if disagreements.is_empty() { none } else { :contradicted }
   back_at = List.filled(jobs.line.recirculation.cartons.size, now + travel_time)
   Coordinator { jobs, halt, diversions, batch_size, disagreements, retries, travel_time, back_at }
 }
 
-fn Amendments.settles(self, disagreement: Disagreement) -> Bool {
-  match disagreement {
-    :product(carton, _, _) => @lifted.has(carton)
-    :batch_size(_, _) | :outside_batch(_) => @has_more
+spec fn is_still_open(disagreement: Disagreement, amendments: Amendments) -> Bool {
+  if disagreement is :product(carton, _, _) {
+    not amendments.lifted.has(carton)
+  } else {
+    not amendments.has_more
   }
+}
+
+fn Amendments.unsettled(self, heard: Set<Disagreement>) -> Set<Disagreement> {
+  claim result.keys() == heard.keys().filter(each => is_still_open(each, self))
+
+  var left = Set<Disagreement>()
+  for index, disagreement in heard.keys() {
+    invariant left.keys() == heard.keys()[..index].filter(each => is_still_open(each, self))
+
+    is_settled = match disagreement {
+      :product(carton, _, _) => @lifted.has(carton)
+      :batch_size(_, _) | :outside_batch(_) => @has_more
+    }
+
+    if not is_settled { left.add(disagreement) }
+  }
+
+  left
 }
 
 pub fn Coordinator.has_whole_batch(self) -> Bool { @batch_size == @jobs.line.scanned.size }

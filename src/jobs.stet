@@ -96,6 +96,18 @@ pub fn Jobs.lift(edit self, number: Int) {
     }
   }
 
+  prove every each in @line.pallet_a.cartons + @line.pallet_b.cartons + @line.lifted {
+    @line.scanned.get(each.number - 1) == each
+  } by {
+    line.is_as_scanned(@line, each)
+  }
+
+  prove every job in @underway {
+    @line.scanned.get(job.move.carton.number - 1) == job.move.carton
+  } by {
+    line.is_as_scanned(@line, job.move.carton)
+  }
+
   if not 1 <= number <= @line.scanned.size {
     fail CantLift { carton: number, obstacle: :unscanned }
   }

@@ -15,6 +15,7 @@ pub type Journal {
   pub readonly has_failed: Bool = false,
   unsaved: List<u8> = [],
 }
+  claim @unsaved.is_empty() or (@file is not none and not @has_failed)
 
 pub type Refusal =
   | not_a_state_file
@@ -45,7 +46,7 @@ pub fn begin(
   patience: Patience,
   amendments: Amendments,
 ) -> (Coordinator, Journal) fails Refusal {
-  claim if succeeds { result.0.jobs.line.plan == plan }
+  claim if succeeds { result.0.jobs.line.plan == plan and not result.1.has_failed }
 
   if path is none and amendments != Amendments {} { fail Refusal.nothing_to_resume }
   state = path else return (Coordinator(plan, patience), Journal { file: none })
@@ -68,6 +69,12 @@ fn begin_from(
   patience: Patience,
   amendments: Amendments,
 ) -> (Coordinator, Journal) {
+  claim if succeeds { result.0.jobs.line.plan == plan and not result.1.has_failed }
+
+  // The amendments are saved before the run begins, and only once they've all been accepted.
+  claim if succeeds and amendments != Amendments {} { StateFile.add returned _ }
+  claim before StateFile.add(_, _) { history.replay returned _ and Coordinator.resume returned _ }
+
   is_resumed = io.exists(path)
   if not is_resumed {
     if amendments != Amendments {} { fail Refusal.nothing_to_resume }
@@ -87,21 +94,27 @@ fn begin_from(
 }
 
 pub fn Journal.note(edit self, entry: Entry) {
+  claim @has_failed == old @has_failed
+
   if @file is not none and not @has_failed { bytes.encode_to(entry, edit @unsaved) }
 }
 
 // Whether there's anything for `save` to write.
 pub fn Journal.is_behind(self) -> Bool { not @unsaved.is_empty() }
 
-// It only fails once, and after that nothing more is saved.
+// After one failure, nothing more is saved.
 pub fn Journal.save(edit self) {
-  claim not @is_behind() and @has_failed == (old @has_failed or fails)
+  claim not @is_behind()
+  claim @has_failed == (old @has_failed or StateFile.add failed _)
+  claim (old self).is_behind() or @has_failed == old @has_failed
+  claim StateFile.add.calls.size == if (old self).is_behind() { 1 } else { 0 }
+  claim before StateFile.add(_, addition) { addition == old @unsaved }
 
   if not @is_behind() { return }
-  addition = replace(edit @unsaved, [])
+  unsaved = replace(edit @unsaved, [])
   edit file = @file else return
-  file.add(addition) catch e {
+  file.add(unsaved) catch e {
     @has_failed = true
-    fail e
+    Log.line("can't save the run: {e}")
   }
 }

@@ -238,6 +238,19 @@ pub fn Line.apply(edit self, move: Move) {
   }
 }
 
+// A carton anywhere in the record is the one that was scanned under its number.
+pub proof fn is_as_scanned(line: Line, carton: Carton) {
+  claim if line.is_on_a_pallet(carton)
+      or line.lifted.has(carton)
+      or line.infeed.has(carton)
+      or line.recirculation.cartons.has(carton)
+      or line.lanes.any(lane => lane.cartons.has(carton)) {
+    line.scanned.get(carton.number - 1) == carton
+  }
+
+  prove line.lanes.sum(lane => copies(carton, lane.cartons)) >= 0
+}
+
 pub fn Line.is_lifted(self, number: Int) -> Bool { @lifted.any(carton => carton.number == number) }
 
 pub fn Line.is_on_a_pallet(self, carton: Carton) -> Bool {

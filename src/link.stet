@@ -29,6 +29,7 @@ type Link {
 }
   // Moves are only held back from the equipment in a run that's winding down.
   claim @can_write or @coordinator.halt is not none
+  claim if @journal.has_failed { @coordinator.halt is not none }
   claim @coordinator.jobs.line.plan == @plan
   claim every method { @plan == old @plan }
 
@@ -40,11 +41,14 @@ pub fn run(
   write_timeout: Duration,
   signals: sockets.SignalQueue,
 ) -> (Coordinator, Outcome, Bool) {
-  proved require start.jobs.line.plan == plan
+  proved require start.jobs.line.plan == plan and not history.has_failed
   claim result.0.jobs.line.plan == plan and is_outcome_of(result.1, result.0)
 
   // Moves are seen through, unless the input has ended.
   claim has_seen_moves_through(result.0) or Coordinator.abandon called
+
+  // What was heard last is saved before it's reported.
+  claim after Link.run_to_end(_, _) returned _ { Journal.save called }
 
   // Nothing else starts a move or reaches the equipment.
   claim never uses Jobs.start except [Link.send_due]
@@ -53,7 +57,7 @@ pub fn run(
 
   // It doesn't listen, since the scanner may have gone on to another batch.
   if history.is_resumed and start.outcome(Clock.monotonic()) == :ended(:complete) {
-    return (start, :ended(:complete), history.has_failed)
+    return (start, :ended(:complete), false)
   }
 
   var link = Link {
@@ -65,8 +69,9 @@ pub fn run(
   }
 
   outcome = link.run_to_end(signals)
-  link.save()
-  (take link.coordinator, outcome, link.journal.has_failed)
+  var last = take link.journal
+  last.save()
+  (take link.coordinator, outcome, last.has_failed)
 }
 
 fn Link.run_to_end(edit self, signals: sockets.SignalQueue) -> Outcome {
@@ -157,6 +162,11 @@ fn Link.receive(edit self, take chunk: List<u8>, unsent: [Job]) {
       or (parsed is :done(number) and unsent.any(job => job.number == number))
   }
 
+  // Each one that changes the record is noted for the next save.
+  claim after Coordinator.receive(_, passed, _) returned true {
+    any Journal.note(_, entry) returned _ { entry == :heard(passed) }
+  }
+
   now = Clock.monotonic()
   while @lines.next_from_buffer(edit chunk, false) catch _ { panic("lines have no limit") } {
     message = messages.parse(@lines.line()) else {
@@ -179,18 +189,48 @@ fn Link.send_due(edit self, signals: sockets.SignalQueue, now: MonotonicTime) ->
     @coordinator.halt is not none and Jobs.start never called
   }
 
+  claim if messages.parse returned some(:stop) or sockets.SignalQueue.next returned some(_) {
+    @coordinator.halt is not none
+  }
+
+  claim Link.listen.calls.size == Link.may_still_send.calls.size
+
   // What's written is any acknowledgment that's owed, and then one command for each job that was
-  // repeated or started.
+  // repeated, or started and not withdrawn.
   claim Link.write.calls.size == 1
+  claim before Link.acknowledgment_for(_, is_owed) { is_owed == old @owes_acknowledgment }
   claim before Link.write(link, output) {
-    any Coordinator.repeat_overdue returned repeated {
-      any Coordinator.start_moves returned started {
-        output
-          == link.acknowledgment_for(old @owes_acknowledgment)
-            + messages.commands(link.plan, repeated)
-            + messages.commands(link.plan, started)
+    any Link.acknowledgment_for returned acknowledged {
+      any Coordinator.repeat_overdue returned repeated {
+        any Coordinator.start_moves returned started {
+          output
+            == acknowledged
+              + messages.commands(link.plan, repeated)
+              + messages.commands(link.plan, if Coordinator.withdraw called { [] } else { started })
+        }
       }
     }
+  }
+
+  claim before Coordinator.withdraw(_, unsent) {
+    any Coordinator.start_moves returned started { unsent == started }
+  }
+
+  // New moves are saved first, and aren't sent if that fails or a stop comes meanwhile.
+  claim before Journal.save(_) {
+    any Coordinator.start_moves returned started {
+      started.is_empty()
+        or any Journal.note(_, entry) returned _ {
+          entry is :started(moves) and moves == started.map(job => job.move)
+        }
+    }
+  }
+
+  claim before Link.write(link, _) {
+    Journal.save called
+      and any Coordinator.start_moves returned started {
+        started.is_empty() or Coordinator.withdraw called or link.coordinator.halt is none
+      }
   }
 
   claim Coordinator.start_moves.calls.size == 1 and Coordinator.repeat_overdue.calls.size == 1
@@ -199,7 +239,8 @@ fn Link.send_due(edit self, signals: sockets.SignalQueue, now: MonotonicTime) ->
   var started = @coordinator.start_moves(now)
   if not started.is_empty() { @journal.note(:started(started.map(job => job.move))) }
   is_held_up = @journal.is_behind()
-  @save()
+  @journal.save()
+  if @journal.has_failed { @coordinator.halt_for(:stopped) }
   acknowledgment = @acknowledgment_for(replace(edit @owes_acknowledgment, false))
   if is_held_up {
     if not started.is_empty() and not @may_still_send(signals, started) {
@@ -225,20 +266,23 @@ fn Link.send_due(edit self, signals: sockets.SignalQueue, now: MonotonicTime) ->
 // A save can take any time, and a stop that comes meanwhile has to hold back the new moves.
 fn Link.may_still_send(edit self, signals: sockets.SignalQueue, unsent: [Job]) -> Bool {
   claim result == (@coordinator.halt is none)
+  claim Link.listen.calls.size == 1
+  claim if old @coordinator.halt is not none
+      or messages.parse returned some(:stop)
+      or sockets.SignalQueue.next returned some(_) {
+    @coordinator.halt is not none
+  }
 
   if @listen(signals, 0s, unsent) == :ended { @coordinator.halt_for(:disconnected) }
   @check_signals(signals)
   @coordinator.halt is none
 }
 
-fn Link.save(edit self) {
-  @journal.save() catch e {
-    @coordinator.halt_for(:stopped)
-    Log.line("can't save the run: {e}")
-  }
-}
-
 fn Link.acknowledgment_for(self, is_owed: Bool) -> Text {
+  // Nothing is acknowledged unless all that has been heard is saved.
+  proved require not @journal.is_behind()
+  claim result.is_empty() == (not is_owed or @journal.has_failed)
+
   if not is_owed or @journal.has_failed { return "" }
   scanned = @coordinator.jobs.line.scanned.size
   "{messages.acknowledgment(scanned, @coordinator.has_whole_batch())}\n"
