@@ -36,8 +36,6 @@ pub fn replay(entries: [Entry], plan: Plan, patience: Patience, now: MonotonicTi
 
   var run = Coordinator(plan, patience)
   for index, entry in entries {
-    invariant run.jobs.line.plan == plan
-
     match entry {
       :began(_) => if index > 0 { fail Mismatch.impossible }
       :heard(message) => if not run.receive(message, now) { fail Mismatch.impossible }

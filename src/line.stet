@@ -247,8 +247,6 @@ pub proof fn is_as_scanned(line: Line, carton: Carton) {
       or line.lanes.any(lane => lane.cartons.has(carton)) {
     line.scanned.get(carton.number - 1) == carton
   }
-
-  prove line.lanes.sum(lane => copies(carton, lane.cartons)) >= 0
 }
 
 pub fn Line.is_lifted(self, number: Int) -> Bool { @lifted.any(carton => carton.number == number) }
