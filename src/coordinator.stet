@@ -431,6 +431,13 @@ pub fn Coordinator.start_moves(edit self, now: MonotonicTime) -> List<Job> {
 pub fn Coordinator.restart_timers(edit self, delayed: [Job], now: MonotonicTime) {
   claim has_same_record(self, old self) and @halt == old @halt
 
+  // No job gains an attempt, and none that was given up on is waited for again.
+  claim every number: Int {
+    @retries.by_job.get(number) == (old @retries).by_job.get(number)
+      or ((old @retries).by_job.get(number) is some(:running(_, sends))
+        and @retries.by_job.get(number) == :running(now + @retries.patience.timeout, sends))
+  }
+
   for job in delayed { @retries.restart(job.number, now) }
 }
 

@@ -95,6 +95,7 @@ fn begin_from(
 
 pub fn Journal.note(edit self, entry: Entry) {
   claim @has_failed == old @has_failed
+  claim if @file is not none and not @has_failed { @unsaved == old @unsaved + bytes.encode(entry) }
 
   if @file is not none and not @has_failed { bytes.encode_to(entry, edit @unsaved) }
 }
