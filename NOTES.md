@@ -49,7 +49,6 @@
 - A move counts as underway once its command is sent, so it's still retried after a stop. A second
   signal changes nothing. One that comes before the plan has been read ends the program at once,
   with nothing sent and no report.
-- Equipment that can't recognize a repeated command has to be run with `--attempts 1`.
 - When a move's last attempt times out, no new move starts, and the run ends once the other moves
   are confirmed or have timed out too. If it's confirmed before then, the run carries on.
 - The report lists an unconfirmed carton where it was last known to be, and marks it.

@@ -15,7 +15,7 @@ To build it, and watch it stack two small pallets:
 
 ## Running it
 
-    tmp/main PLAN [--timeout 30s] [--attempts 3]
+    tmp/main PLAN [--timeout 30s] [--attempts 3] [--state FILE] [--lift N]... [--more]
 
 The equipment, or a bridge to it, is connected to standard input and output. The plan gives each
 lane's capacity, the loop's capacity and travel time, and each pallet's layers from the bottom up.
@@ -46,9 +46,54 @@ disagreed, and marks each carton whose product was changed:
 |-|-|
 | 0 | `complete` |
 | 1 | `jammed`: no diversion can free a needed carton. `short`: the batch has no needed carton |
-| 2 | The plan or the command line is wrong |
-| 3 | A move is `unconfirmed`, the link is `disconnected`, or the scanner `contradicted` itself |
+| 2 | The plan or the command line is wrong, or the start was refused |
+| 3 | A move is `unconfirmed`, the link is `disconnected`, the scanner `contradicted` itself, or the run is `unsaved` |
 | 4 | `stopped` |
+
+## Carrying on
+
+With `--state FILE`, the run's record is saved as it goes. If FILE doesn't exist, the run starts on
+an empty line. If it does, the run resumes, however the last one ended, even by a kill or a power
+cut. So leave the line and the pallets as they are, put the trouble right, and run it again:
+
+    tmp/main plan.json --state batch-17                     # ends jammed
+    tmp/main plan.json --state batch-17 --lift 2 --lift 4   # once you've taken those two off
+
+Every carton's place, the batch's size, the disagreements and the count of diversions carry over. A
+stop or a lost link doesn't. A move that was underway counts as sent once, so it's only repeated
+after a timeout, and cartons on the loop get their whole travel time again.
+
+Two options say what you've done in between. Both are saved at once, so you needn't give them again.
+
+- **`--lift N`**, which may be repeated: you've taken carton N off a lane, the loop or the infeed.
+  Those behind it close up, and disagreements about its product no longer count. The report lists it
+  after the infeed, as in `lifted: 2 soap, 4 eggs`. If you put it back, it's scanned as a new carton.
+- **`--more`**: you're adding cartons at the back of the infeed. The batch's size is forgotten, and
+  so is every disagreement about it or about a carton outside the batch.
+
+| After | To carry on |
+|-|-|
+| `complete` | There's nothing left to do, and a resume says so again. Clear the line, and use a new FILE for the next batch |
+| `stopped`, a kill or a power cut | Resume |
+| `disconnected` | Mend the link, and resume |
+| `jammed` | Take cartons that are in the way off the lanes or the loop, and resume with `--lift` for each. If a pallet still needs one, put it at the back of the infeed, and add `--more` |
+| `short` | Add the products that the pallets need, and resume with `--more` |
+| `contradicted` | Take off each `(doubtful)` carton, and resume with `--lift` for it. For any other disagreement, or to add a replacement, give `--more`. No new move starts while a disagreement is left. A doubtful carton that's on a pallet can't be lifted, so then clear the line and use a new FILE |
+| `unconfirmed` | Mend the device, and resume. Each move that's listed is repeated, as `--attempts` allows. If you make one by hand, see that the equipment won't make it too, and have `done N` sent to the resumed run |
+| `unsaved` | Mend what the log names, such as a full disk, and resume. That report may be ahead of FILE, and the equipment's repeats make up the difference |
+
+A carton in a move that's underway can't be lifted. After a kill, a power cut or `unsaved`, you
+can't tell which those are, so resume and stop the run before you take any off.
+
+A start is refused, with exit code 2 and a line that says why, if:
+
+- FILE isn't a state file, is damaged, can't be written, or is in use by another run. A save that a
+  crash cut short isn't damage.
+- The plan differs from the saved run's in more than layout.
+- `--lift` or `--more` has no saved run to resume.
+- Any carton to lift hasn't been scanned, is on a pallet, or is in a move that's underway.
+
+A refused start sends nothing, and leaves FILE as it was.
 
 ## Equipment messages
 
@@ -74,8 +119,21 @@ A command that isn't confirmed within `--timeout` is sent again with the same mo
 
 - **It makes each numbered move at most once in a run.** If the move has been made, it answers a
   repeat with `done` again. If the move is in progress, it ignores the repeat. Numbers start at 1 in
-  each run, so it has to forget those of the last one.
+  each run that starts on an empty line, so then it has to forget those of the last one.
 - **The scanner repeats its reports** until a `seen` covers them.
+
+To the equipment, a resumed run is the same run. So across a restart:
+
+- **It remembers which moves it has made,** even if it lost power too, and finishes those in
+  progress. A `done` that it has already sent may be asked for again. A repeat may also be the first
+  that it hears of a move, and then it makes it.
+- **The scanner numbers on,** and keeps repeating what no `seen` has covered. After `--more`, it
+  stops sending its old `end`, reports the added cartons, and sends a new `end` that counts every
+  carton since the first, lifted ones included. It does that even if no carton was added.
+- **It drops any line that was cut off,** in either direction.
+
+Equipment that can't recognize a repeat has to be run with `--attempts 1`. A resumed run then only
+waits for the `done` of each move that was underway, so that has to be sent again.
 
 ## What's proved
 
@@ -86,9 +144,11 @@ does its duties. They start from the plan and the messages as they were parsed.
 - Each pallet holds the products that the plan lists, in that order, and no lane or loop holds more
   than the plan allows, in whatever order the moves underway finish. The layer and slot that are
   worked out for a pick are the plan's for that position.
-- Every scanned carton is in exactly one place. No two moves underway have the same carton.
-- The record changes only when the next carton is scanned, or a move starts or is confirmed. A
-  scanner that contradicts what's on record halts the run.
+- Every scanned carton is in exactly one place or lifted. No two moves underway have the same carton,
+  and none has a lifted one.
+- A message changes where the cartons are only if it reports the next carton or confirms a move. A
+  scanner that contradicts what's on record halts the run, unless it's about a lifted carton's
+  product.
 - Each different disagreement is kept once, in the order first heard, even while the run winds down.
   A run is halted as `contradicted` just when it has one. The cartons that count as doubtful are
   exactly those whose product was changed. Printing all that in the report is only tested.
@@ -96,12 +156,26 @@ does its duties. They start from the plan and the messages as they were parsed.
 **Commands and confirmations**
 - Before it starts, repeats or gives up a move, the coordinator reads until a read comes back empty.
   If the input never lets up, it acts after each MiB.
-- Each move that's recorded as underway has its command written once, unless output has failed. The
-  only other things written are repeats and `seen`.
+- Each move that a run starts has its command written once, unless output has failed, or the run was
+  halted during the save and took the move back. The only other things written are repeats and `seen`.
 - A move is repeated only when its timeout has passed, under its own number, and up to `--attempts`
-  sends in all.
+  sends since it started or the run was resumed.
 - A confirmation makes that move and no other, and leaves the rest underway. It counts once, and one
   for a move that isn't underway changes nothing in the record.
+
+**Saving and resuming**
+- With a state file, each message that changes the record and each new move is added to the next
+  save. No new move's command is written until that save has succeeded, and a `seen` is only made up
+  when all that was heard is saved. That the file gives the same record back is only tested.
+- A run only resumes under the plan that was saved. From the record that's read back, it keeps every
+  scanned carton, the moves underway with their numbers, the last number used and the count of
+  diversions. If nothing is lifted, every carton keeps its place.
+- Each move underway then counts as sent once, each carton on the loop gets its whole travel time,
+  and only a disagreement that's left halts the run.
+- A lift is accepted just when the carton has been scanned, and is neither on a pallet nor in a move
+  that's underway. The cartons that count as lifted are exactly those named, now or earlier.
+- `--lift` drops just the disagreements about that carton's product. `--more` drops just those that
+  aren't about a product, and the batch's size.
 
 **Choosing moves**
 - A pick that can start comes before any other move, and is from the lowest lane. If both robots can
@@ -140,6 +214,14 @@ that the line reader, which is given no limit, never finds a line too long.
   disagreements and `(doubtful)` marks are compared with a model, on random scanner reports.
 - That a run gets to its end. Random batches run against simulated equipment that loses, delays and
   repeats messages, and 10,000 cartons run over real pipes.
+- That resuming loses no acknowledged carton, makes no move twice and gives no move's number to
+  another. Random batches are killed, stopped, and cut off from their power or their disk at any
+  moment, and the last report is compared with where the cartons really are. The built program is
+  also killed again and again. A disk has to keep what it has synced, and write a sector whole.
+- That each save is all or nothing, that damage is noticed, that one run at a time has the state
+  file, and that a refused start sends nothing and leaves the file as it was.
+- That `--lift` and `--more` needn't be given again, and that a resumed run has the other cartons in
+  their old order after a lift.
 - That both robots and the conveyor work at once.
 - The choice of lanes, which cartons are let in while a robot works, ties between diversions, and
   which lane is cleared when no needed carton has been scanned yet.
