@@ -1,10 +1,11 @@
 # Notes
 
 ## Open questions
-- How should I get past a doubtful carton that's already on a pallet? It can't be lifted, so its
-  disagreement stays, and every resume ends `contradicted`. For now that line is cleared by hand.
-- Should `unsaved` replace only `stopped`? Everything that a report lists is meant to be saved, so
-  for now it also replaces `complete`, `jammed`, `short` and `disconnected`.
+- May a robot fill a gap under or between cartons that it stacked later? The ticket lets me lift any
+  stacked carton, and has its replacement put in the same layer and slot. But that would stack it
+  after cartons that I listed after it, perhaps under a finished layer, and rule 1 forbids that. So
+  for now a carton only comes off a pallet together with all those stacked after it, and not while a
+  pick for that pallet is underway. Any other lift from a pallet is refused.
 
 ## Rules that must always hold
 1. Each pallet gets exactly the products that I listed, in my order.
@@ -24,6 +25,8 @@
 10. No command or `seen` goes out until what it rests on is saved. All that the final report lists
     is saved too, unless it says `unsaved`.
 11. A refused start sends nothing, and leaves the state file as it was.
+12. A lift is saved before anything else happens, so a kill never brings the carton back onto its
+    pallet or the line.
 
 ## Other rules
 - A run starts with empty lanes, loop and pallets, unless it resumes from a state file.
@@ -75,17 +78,22 @@
 - A plan needs a lane, and each capacity is 1 to 1,000,000,000. A pallet may have no layers, but a
   layer needs a carton. Unknown fields are refused.
 - A resumed run that's already complete reads nothing and sends nothing. It still takes `--lift` and
-  `--more`.
+  `--more`, and after a lift from a pallet it's unfinished, and carries on like any other.
 - `--timeout` and `--attempts` aren't saved. A timeout counts from when the command is sent, however
   long it took to save.
 - If a stop, a contradiction or the end of input comes while a new move is being saved, that move
   isn't sent, and doesn't use up its number. After a crash at that moment, it counts as underway.
 - After a save fails, nothing more is saved and no `seen` is sent. The report still gives all that
-  the run heard, so it may be ahead of the state file. `unconfirmed` and `contradicted` keep the
-  headline, and the `unsaved` line then comes just before the pallets.
+  the run heard, so it may be ahead of the state file. `unsaved` replaces `complete`, `jammed`,
+  `short`, `stopped` and `disconnected`. `unconfirmed` and `contradicted` keep the headline, and the
+  `unsaved` line then comes just before the pallets.
 - A state file that's removed, replaced or resized during a run counts as one that can't be written.
 - An empty file isn't a state file, and one that has lost or changed any saved byte is damaged.
 - `--lift` or `--more` without `--state` is refused. If one carton can't be lifted, none is.
+- The order of the `--lift` options doesn't change what's lifted. A refusal names the first carton
+  among them that can't be.
+- A pallet has one more left to stack for each carton that's lifted off it, which counts in deciding
+  which robot chooses first. A replacement goes to either robot that needs it, like any carton.
 - A lifted carton still counts toward the batch's size, so one that's put back needs `--more` if the
   size is on record.
 - Each `--more` forgets the size again, and the run then needs a new `end`.
