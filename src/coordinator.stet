@@ -246,7 +246,7 @@ pub fn Coordinator.start_again(edit self, move: Move, now: MonotonicTime) -> Boo
 
 // The run that carries on from this one's record.
 pub fn Coordinator.resume(take self, amendments: Amendments, now: MonotonicTime) -> Coordinator {
-  claim fails == amendments.lifted.any(number => not can_lift(old @jobs, number))
+  claim fails == amendments.lifted.any(number => not can_lift(old @jobs, number, amendments.lifted))
 
   // No carton is lost, and the moves keep their numbers.
   claim if succeeds {
@@ -297,7 +297,7 @@ pub fn Coordinator.resume(take self, amendments: Amendments, now: MonotonicTime)
   } = take self
 
   var jobs = before, retries = Retries(timers.patience)
-  for number in amendments.lifted { jobs.lift(number) }
+  jobs.lift(amendments.lifted)
   for job in jobs.underway { retries.start(job.number, now) }
 
   disagreements = amendments.unsettled(heard)

@@ -12,7 +12,8 @@ pub data Job { number: Int, move: Move }
 // Why a carton can't have been lifted.
 pub table Obstacle | message: LogLine {
   unscanned        | "it hasn't been scanned"
-  stacked          | "it's on a pallet"
+  covered          | "it's on a pallet, and those stacked after it have to be lifted too"
+  stacking         | "it's on a pallet, and a pick for that pallet is underway"
   moving           | "it's in a move that's underway"
 }
 
@@ -83,9 +84,25 @@ pub fn Jobs.start(edit self, move: Move) -> Job {
   job
 }
 
-// Lifting a carton again changes nothing.
-pub fn Jobs.lift(edit self, number: Int) {
-  claim fails == not can_lift(old self, number)
+// Records that the operator has taken these cartons off, in any order. Lifting one again changes
+// nothing.
+pub fn Jobs.lift(edit self, numbers: [Int]) {
+  for robot in Robot.all { @unstack(robot, numbers) }
+  for number in numbers { @lift_off_line(number) }
+}
+
+// Takes these cartons off a pallet, from the top down, as far as that leaves no gap. A gap could
+// only be filled out of order, and a pick that's underway would leave one beneath it.
+fn Jobs.unstack(edit self, robot: Robot, numbers: [Int]) {
+  if @is_busy(:robot(robot)) { return }
+  while @line.pallet(robot).cartons.last() is some(top) and numbers.has(top.number) {
+    @line.unstack(robot)
+  }
+}
+
+// A carton that's still on a pallet is one that `unstack` couldn't take.
+fn Jobs.lift_off_line(edit self, number: Int) {
+  claim fails == not can_lift_off_line(old self, number)
   claim @underway == old @underway and @started == old @started
   claim @line.scanned == old @line.scanned
   claim @line.pallet_a == old @line.pallet_a and @line.pallet_b == old @line.pallet_b
@@ -113,7 +130,13 @@ pub fn Jobs.lift(edit self, number: Int) {
   }
 
   carton = @line.scanned[number - 1]
-  if @line.is_on_a_pallet(carton) { fail CantLift { carton: number, obstacle: :stacked } }
+  for robot in Robot.all {
+    if @line.pallet(robot).cartons.has(carton) {
+      obstacle: Obstacle = if @is_busy(:robot(robot)) { :stacking } else { :covered }
+      fail CantLift { carton: number, obstacle }
+    }
+  }
+
   if @underway.any(job => job.move.carton == carton) {
     fail CantLift { carton: number, obstacle: :moving }
   }
@@ -121,7 +144,26 @@ pub fn Jobs.lift(edit self, number: Int) {
   if not @line.lifted.has(carton) { @line.lift(carton) }
 }
 
-pub spec fn can_lift(jobs: Jobs, number: Int) -> Bool {
+// Whether a carton can be lifted, along with the rest of `numbers`.
+pub spec fn can_lift(jobs: Jobs, number: Int, numbers: [Int]) -> Bool {
+  jobs.line.scanned.any(carton => carton.number == number)
+    and jobs.underway.all(job => job.move.carton.number != number)
+    and leaves_no_gap(jobs, :a, number, numbers)
+    and leaves_no_gap(jobs, :b, number, numbers)
+}
+
+// If the carton is on this robot's pallet, nothing stays on top of it or is on its way there.
+spec fn leaves_no_gap(jobs: Jobs, robot: Robot, number: Int, numbers: [Int]) -> Bool {
+  stacked = jobs.line.pallet(robot).cartons
+  every position, carton in stacked {
+    if carton.number == number {
+      not jobs.is_busy(:robot(robot))
+        and every later in position..stacked.size { numbers.has(stacked[later].number) }
+    }
+  }
+}
+
+spec fn can_lift_off_line(jobs: Jobs, number: Int) -> Bool {
   jobs.line.scanned.any(carton => carton.number == number)
     and jobs.line.pallet_a.cartons.all(carton => carton.number != number)
     and jobs.line.pallet_b.cartons.all(carton => carton.number != number)

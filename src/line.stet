@@ -27,7 +27,7 @@ pub type Line {
   pub readonly recirculation: Queue,
   pub readonly pallet_a: Pallet,
   pub readonly pallet_b: Pallet,
-  pub readonly lifted: List<Carton>,  // taken off the line by the operator
+  pub readonly lifted: List<Carton>,  // taken off the line or a pallet by the operator
 }
   // The capacities and orders below are the operator's, from start to end.
   claim every method { @plan == old @plan }
@@ -272,4 +272,12 @@ pub fn Line.lift(edit self, carton: Carton) {
   @recirculation.cartons.retain(each => each != carton)
   for edit lane in @lanes { lane.cartons.retain(each => each != carton) }
   @lifted.push(carton)
+}
+
+// Records that the operator has taken off the carton that a robot stacked last.
+pub fn Line.unstack(edit self, robot: Robot) {
+  proved require @pallet(robot).cartons.size > 0
+
+  edit pallet = if robot == :a { @pallet_a } else { @pallet_b }
+  @lifted.push(pallet.cartons.remove(pallet.cartons.size - 1))
 }

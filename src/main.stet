@@ -22,7 +22,7 @@ data Options {
   timeout: Timeout = 30s,  // how long to wait for a confirmation
   attempts: Attempts = 3,  // how many times to send a command before giving up
   state: cli.File?,        // keep the run's record in FILE, and resume from it if it exists
-  lift: List<Int>,         // carton N has been taken off the line since the saved run
+  lift: List<Int>,         // carton N has been taken off the line or a pallet since the saved run
   more: Bool,              // cartons are being added to the saved run's batch
 }
 

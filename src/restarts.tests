@@ -292,7 +292,7 @@ test "a batch is short if its only needed carton was lifted" with scenarios {
   })
 }
 
-test "a carton that's unscanned, moving or stacked can't be lifted" with scenarios {
+test "a carton that's unscanned, moving or covered can't be lifted" with scenarios {
   with_plan(scene: () => {
     picking().kill()
     lift = "plan --state run --lift"
@@ -303,7 +303,10 @@ test "a carton that's unscanned, moving or stacked can't be lifted" with scenari
 
     var session = Session()
     session.finish()
-    expect_refusal("{lift} 1", "carton 1 can't be lifted: it's on a pallet")
+    expect_refusal(
+      "{lift} 1",
+      "carton 1 can't be lifted: it's on a pallet, and those stacked after it have to be lifted too",
+    )
   })
 }
 
