@@ -1,4 +1,5 @@
 // Runs the real main with a state file, and then again from that file.
+import codec
 import server/scenarios {
   CommandResult, DiskFault, HostProcess, power_loss, read_file_bytes, run_command, set_disk_fault,
   start_command, wait, write_file,
@@ -579,5 +580,67 @@ test "a lift off the infeed is answered as before" with scenarios {
     added = "carton 1 soap\ncarton 3 tea\nend 3\nstop\n"
     expect run_command("plan --state run --lift 1 --more", input: added)
       == CommandResult { exit_code: 4, stderr: "{stopped}{places}infeed: 2 eggs, 3 tea\n{lifted}" }
+  })
+}
+
+test "a lift is saved before anything is sent or reported, whatever fails" with scenarios {
+  with_plan(scene: () => {
+    before = report_of("", x_and_y, 0)
+    process = simulate(() => {
+      lifting = start_command("plan --state run --lift 2 --more")
+      lifting.type_text("carton 3 y\n")
+      wait(1m)
+      lifting
+    })
+
+    power_loss()
+    after = run_command("plan --state run").stderr
+    if after.contains("pallet a (needs y): 1 x\n") {
+      expect after.contains("lifted: 2 y\n")
+    } else {
+      expect after == before and process.stdout() == "" and not process.stderr().contains("lifted")
+    }
+  })
+}
+
+// Written by the version that couldn't lift a carton off a pallet. Its batch `s t x` was short, and
+// was then resumed with `--lift 2 --more`, and given a y.
+const earlier_state_file = """
+  70616c6c6574697a657220737461746520310a610100000000000031e0165fc1e76a83624e9a78b87f410182e9ca20cd
+  61614179616141788291a583db0200c119f2c2e7ae014173c119f2c2e7ae024174c119f2c2e7ae034178c119f2c1241f
+  03c1c7dba103c556e7ae9bea0082766b64a4014173c110cdc010acc119f2c182a601c1c7dba103c556e7ae9bea008276
+  6b64a4014173c01b46c119f2c182a602c1c7dba103c556e7ae9bea0082766b64a4024174c110cdc010acc119f2c182a6
+  03c1c7dba103c556e7ae9bea0082766b64a4024174c01b46c119f2c182a604c1c7dba103c556e7ae9bea0082766b64a4
+  034178c110cdc010acc119f2c182a605c1c7dba103c556e7ae9bea0082766b64a4034178c2b917c020cd00c119f2c182
+  a606c1b17a82c834aaab410201c119f2c2e7ae044179c119f2c1241f04c1c7dba103c556e7ae9bea0082766b64a40441
+  79c110cdc010acc119f2c182a607c1c7dba103c556e7ae9bea0082766b64a4044179c2b917c0e9ca00c119f2c182a608
+  """
+
+test "an earlier version's state file resumes, and its stacked cartons can be lifted"
+    with scenarios {
+  with_plan(plan_text(lane: 1, layer: `"x"`, b: `["y"]`), () => {
+    write_file("run", codec.from_hex(earlier_state_file.replace("\n", "")) else panic("it's hex"))
+    expect report_of("", "", 0) == """
+      {complete}pallet a (complete): 3 x
+      pallet b (complete): 4 y
+      lane 1: empty
+      loop: 1 s
+      infeed: empty
+      lifted: 2 t
+      diversions: 2
+
+      """
+
+    // This start lifts from both pallets and from the line.
+    expect report_of("--lift 3 --lift 1 --lift 4", "", 1) == """
+      {short}pallet a (needs x): empty
+      pallet b (needs y): empty
+      lane 1: empty
+      loop: empty
+      infeed: empty
+      lifted: 1 s, 2 t, 3 x, 4 y
+      diversions: 2
+
+      """
   })
 }
