@@ -16,6 +16,7 @@ type Step =
   | stop
   | restart
   | lift(Number)
+  | lift_two(Number, Number)
   | more
 
 fn expect_same_record(run: Coordinator, other: Coordinator) {
@@ -42,13 +43,18 @@ test "a replay gives back the record, whatever was heard and however often it wa
       :end(total) => :end(total)
       :done(index) => :done(run.jobs.underway.get(index % 2)?.number else index)
       :stop => :stop
-      :restart | :lift(_) | :more => none
+      :restart | :lift(_) | :lift_two(_, _) | :more => none
     }
 
     if message is some(heard) {
       if run.receive(heard, now) { bytes.encode_to(Entry.heard(heard), edit saved) }
     } else {
-      lifted: List<Int> = if step is :lift(number) { [number] } else { [] }
+      lifted: List<Int> = match step {
+        :lift(number) => [number]
+        :lift_two(first, second) => [first, second]
+        else => []
+      }
+
       amendments = Amendments { lifted, has_more: step is :more }
       run = run.resume(amendments, now) catch _ { continue }
       bytes.encode_to(Entry.resumed(amendments), edit saved)

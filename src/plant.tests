@@ -19,13 +19,14 @@ pub data Setup {
 data Work { number: Int, device: Text, words: List<Text>, ends: Int }
 
 pub type Plant {
-  setup: Setup,
+  pub setup: Setup,
   rng: random.Rng,
   now: Int = 0,
   pub fed: Int = 0,
   pub lanes: List<List<Int>>,
   pub circling: List<Int> = [],
   pub stacked: List<List<Int>> = [[], []],
+  pub lifted: List<Int> = [],
   pub working: List<Work> = [],
   pub commands: Map<Int, Text> = Map(),
   pub diversions: Int = 0,
@@ -175,4 +176,25 @@ pub fn Plant.advance(edit self) -> Text {
   @outbox.retain(((at, _)) => at > now)
   if arriving.any(text => text.starts_with("end ")) { @is_end_delivered = true }
   arriving.join("")
+}
+
+// Whether taking these cartons off would leave one that stays above an empty slot.
+pub fn Plant.would_leave_gap(self, cartons: [Int]) -> Bool {
+  @stacked.any(pallet => {
+    staying = pallet.filter(carton => not cartons.has(carton))
+    staying != pallet[..staying.size]
+  })
+}
+
+// The operator takes these cartons off their pallets, and adds one like each to the infeed.
+pub fn Plant.lift_and_replace(edit self, cartons: [Int]) {
+  expect not @would_leave_gap(cartons)
+  for edit pallet in @stacked { pallet.retain(carton => not cartons.has(carton)) }
+  for carton in cartons {
+    @lifted.push(carton)
+    @setup.batch.push(@setup.batch[carton - 1])
+  }
+
+  @outbox.retain(((_, text)) => not text.starts_with("end "))
+  @is_end_seen = false
 }

@@ -58,6 +58,11 @@ fn check_report(setup: Setup, floor: Plant, report: Str) {
 
   expect report.contains("loop: {listing(setup, floor.circling)}\n")
   expect report.contains("diversions: {floor.diversions}\n")
+  if floor.lifted.is_empty() {
+    expect not report.contains("lifted: ")
+  } else {
+    expect report.contains("lifted: {listing(setup, floor.lifted.sorted())}\n")
+  }
 
   // The last cartons may not have been scanned, but any that were acknowledged have.
   expect any last in max(floor.fed, floor.seen)..=setup.batch.size {
@@ -351,6 +356,44 @@ test "a batch is stacked, however often and however its runs are cut off" (seed:
     set_disk_fault(:ok)
     report = relay.finish(setup)
     expect report.starts_with("complete: ") and relay.process.stderr().ends_with(report)
+  })
+}
+
+// Tells the saved run of these lifts, and makes them only if it accepts. Then it's resumed.
+fn Relay.try_to_lift(edit self, cartons: [Int]) {
+  options = cartons.map(carton => "--lift {carton}").join(" ")
+  result = run_command("{with_state} {options} --more")
+  is_refused = result.exit_code == 2
+  expect result.stdout == "" and is_refused == result.stderr.contains("can't be lifted")
+
+  // A run that was killed may also have a pick underway.
+  if @process.exit_code() is some(0 | 4) { expect is_refused == @floor.would_leave_gap(cartons) }
+  if not is_refused { @floor.lift_and_replace(cartons) }
+  @process = start_command(with_state)
+  @heard = 0
+}
+
+test "a batch is stacked in order, whichever stacked cartons the operator tries to replace" (
+  seed: u64,
+) with scenarios {
+  var rng = random.new(seed)
+  setup = Setup { ..random_setup(edit rng), loop_capacity: 15 }
+  scenarios.run(program.main, autostart: false, files: [("plan", plan_file(setup).bytes)], () => {
+    var relay = Relay(setup, seed)
+    for _ in 0..6 {
+      for _ in 0..1 + rng.below(60) { relay.advance() }
+      if relay.process.exit_code() is none {
+        if rng.below(2) == 0 { relay.process.signal(:kill) } else { relay.process.signal(:term) }
+      }
+
+      while relay.process.exit_code() is none { relay.advance() }
+      var cartons = relay.floor.stacked.flat_map(pallet => pallet.last_items(3))
+      rng.shuffle(edit cartons)
+      cartons.truncate(1 + rng.below(4))
+      if not cartons.is_empty() { relay.try_to_lift(cartons) }
+    }
+
+    expect relay.finish(relay.floor.setup).starts_with("complete: ")
   })
 }
 
