@@ -94,6 +94,7 @@
   among them that can't be.
 - A pallet has one more left to stack for each carton that's lifted off it, which counts in deciding
   which robot chooses first. A replacement goes to either robot that needs it, like any carton.
+- A diversion that's underway is seen through, even if a lift has since let a robot proceed.
 - A lifted carton still counts toward the batch's size, so one that's put back needs `--more` if the
   size is on record.
 - Each `--more` forgets the size again, and the run then needs a new `end`.

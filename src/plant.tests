@@ -34,6 +34,7 @@ pub type Plant {
   pub is_end_delivered: Bool = false,
   pub silent_device: Text? = none,  // It goes on making moves, but confirms none.
   back_at: Map<Int, Int> = Map(),
+  diversion_before_lift: Text? = none,
   is_end_seen: Bool = false,
   outbox: List<(Int, Text)> = [],
 }
@@ -85,9 +86,7 @@ pub fn Plant.hear(edit self, line: Str) {
   @commands[job] = line
   device = device_of(words)
   expect @working.all(work => work.device != device and work.words[3] != words[3])
-  if words[0] == "divert" {
-    expect @working.is_empty() and not @can_pick(0) and not @can_pick(1)
-  }
+  if words[0] == "divert" and @diversion_before_lift != line { expect @is_at_standstill() }
 
   @check(words)
   @working.push(Work { number: job, device, words, ends: @now + 1 + @rng.below(8) })
@@ -106,6 +105,10 @@ pub fn Plant.next_on(self, robot: Int) -> (Int, Int, Text)? {
 fn Plant.can_pick(self, robot: Int) -> Bool {
   (_, _, product) = @next_on(robot) else return false
   @lanes.any(lane => lane.first() is some(carton) and @setup.batch[carton - 1] == product)
+}
+
+fn Plant.is_at_standstill(self) -> Bool {
+  @working.is_empty() and not @can_pick(0) and not @can_pick(1)
 }
 
 fn robot_of(words: [Text]) -> Int {
@@ -187,8 +190,16 @@ pub fn Plant.would_leave_gap(self, cartons: [Int]) -> Bool {
 }
 
 // The operator takes these cartons off their pallets, and adds one like each to the infeed.
-pub fn Plant.lift_and_replace(edit self, cartons: [Int]) {
+pub fn Plant.lift_and_replace(edit self, cartons: [Int], underway: [Text]) {
   expect not @would_leave_gap(cartons)
+
+  // A diversion whose command was lost is judged now, since the lift may let a robot proceed.
+  if underway.first_where(command => command.starts_with("divert ")) is some(diversion) {
+    is_known = @diversion_before_lift == diversion or @commands.values().has(diversion)
+    expect is_known or @is_at_standstill()
+    @diversion_before_lift = diversion
+  }
+
   for edit pallet in @stacked { pallet.retain(carton => not cartons.has(carton)) }
   for carton in cartons {
     @lifted.push(carton)

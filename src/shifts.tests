@@ -368,7 +368,10 @@ fn Relay.try_to_lift(edit self, cartons: [Int]) {
 
   // A run that was killed may also have a pick underway.
   if @process.exit_code() is some(0 | 4) { expect is_refused == @floor.would_leave_gap(cartons) }
-  if not is_refused { @floor.lift_and_replace(cartons) }
+  if not is_refused {
+    @floor.lift_and_replace(cartons, unconfirmed_commands(result.stderr))
+  }
+
   @process = start_command(with_state)
   @heard = 0
 }
