@@ -87,6 +87,31 @@ def large_batch(*options, size=10_000, lane_count=12, lane_capacity=8, loop_capa
         expect_ending(process, 0, f"pallet {robot} (complete): {listing}\n")
 
 
+def full_pallets_that_are_lifted_and_stacked_again(size=1000):
+    """The cartons are named from the bottom up, and each replacement goes to its carton's slot."""
+    orders = [[[f"{robot}{n}"] for n in range(size // 2)] for robot in "ab"]
+    batch = [layer[0] for pair in zip(*orders) for layer in pair]
+
+    def stack_batch(first, *options):
+        process = start([2, 2], 2, *orders, "--state", "lifted", *options)
+        scans = "".join(f"carton {n} {p}\n" for n, p in enumerate(batch, first))
+        say(process, f"{scans}end {first + size - 1}\n")
+        slots = {}
+        for words in map(str.split, process.stdout):
+            if words[0] == "pick":
+                slots[int(words[3]) - first] = words[6:]
+            if words[0] != "seen":
+                say(process, f"done {words[1]}\n")
+        expect_ending(process, 0, "complete: ")
+        return process, slots
+
+    _, before = stack_batch(1)
+    process, after = stack_batch(size + 1, "--more", *(f"--lift={n + 1}" for n in range(size)))
+    assert len(before) == size and after == before
+    lifted = ", ".join(f"{n} {p}" for n, p in enumerate(batch, 1))
+    expect_ending(process, 0, f"infeed: empty\nlifted: {lifted}\n")
+
+
 def batch_that_is_killed_again_and_again(size=300):
     """The equipment makes each numbered move once, and repeats the reports that weren't seen."""
     rng = random.Random(1)
@@ -241,6 +266,7 @@ def commands_are_sent_before_they_are_logged():
 if __name__ == "__main__":
     signal.alarm(120)  # A read of a line that never comes fails the script.
     large_batch()
+    full_pallets_that_are_lifted_and_stacked_again()
     batch_that_is_killed_again_and_again()
     state_file_that_is_in_use_and_then_cannot_grow()
     scanner_that_changes_every_carton()
