@@ -3,7 +3,7 @@
 import ./dispatch { Conditions, Decision, is_at_standstill, is_harmless, is_waiting_for_scanner }
 import ./endings { Ending, is_stacked, is_true_of }
 import ./jam
-import ./jobs { Job, Jobs, can_lift, is_finished }
+import ./jobs { Job, Jobs, can_lift, is_finished, is_unstacked }
 import ./line { Line, Move, is_scanned }
 import ./messages { Message }
 import ./plan { Plan, Product }
@@ -264,6 +264,11 @@ pub fn Coordinator.resume(take self, amendments: Amendments, now: MonotonicTime)
       result.jobs.line.is_lifted(number)
         == (amendments.lifted.has(number) or (old @jobs).line.is_lifted(number))
     }
+  }
+
+  claim if succeeds {
+    is_unstacked(old @jobs.line.pallet_a, amendments.lifted, result.jobs.line.pallet_a)
+      and is_unstacked(old @jobs.line.pallet_b, amendments.lifted, result.jobs.line.pallet_b)
   }
 
   // Only the disagreements that the operator has settled are dropped.

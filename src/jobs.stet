@@ -1,6 +1,6 @@
 // The moves that the equipment has been asked for and hasn't confirmed. A carton counts as still
 // being where it was until its move is confirmed, and that confirmation moves it exactly once.
-import ./line { Line, Move, is_made, is_scanned }
+import ./line { Carton, Line, Move, Pallet, is_made, is_scanned }
 import ./plan { Product, Robot }
 
 // Each device makes one move at a time, and all three can work at once.
@@ -87,13 +87,88 @@ pub fn Jobs.start(edit self, move: Move) -> Job {
 // Records that the operator has taken these cartons off, in any order. Lifting one again changes
 // nothing.
 pub fn Jobs.lift(edit self, numbers: [Int]) {
-  for robot in Robot.all { @unstack(robot, numbers) }
-  for number in numbers { @lift_off_line(number) }
+  claim fails == numbers.any(number => not can_lift(old self, number, numbers))
+  claim @underway == old @underway and @started == old @started
+  claim @line.scanned == old @line.scanned
+  claim if numbers.all(number => (old @line).is_lifted(number)) { self == old self }
+  claim if succeeds {
+    every number: Int {
+      @line.is_lifted(number) == (numbers.has(number) or (old @line).is_lifted(number))
+    }
+  }
+
+  claim if succeeds {
+    is_unstacked(old @line.pallet_a, numbers, @line.pallet_a)
+      and is_unstacked(old @line.pallet_b, numbers, @line.pallet_b)
+  }
+
+  @unstack(:a, numbers)
+  @unstack(:b, numbers)
+
+  spec unstacked = self
+  prove every number: Int {
+    can_lift(old self, number, numbers) == can_lift_off_line(self, number)
+  }
+
+  prove every number: Int {
+    if (old @line).is_lifted(number) { @line.is_lifted(number) }
+  }
+
+  prove every number: Int {
+    if @line.is_lifted(number) { numbers.has(number) or (old @line).is_lifted(number) }
+  }
+
+  for at, number in numbers {
+    invariant if numbers.all(each => (old @line).is_lifted(each)) { self == old self }
+    invariant @line.pallet_a == unstacked.line.pallet_a
+      and @line.pallet_b == unstacked.line.pallet_b
+    invariant every each in numbers[..at] { can_lift_off_line(unstacked, each) }
+    invariant every other: Int {
+      @line.is_lifted(other) == (numbers[..at].has(other) or unstacked.line.is_lifted(other))
+    }
+
+    @lift_off_line(number)
+  }
+}
+
+// What a lift does to a pallet: it loses just the cartons that were named, and each of the others
+// keeps its slot. So no replacement goes under or before a carton that's already there.
+pub spec fn is_unstacked(before: Pallet, numbers: [Int], after: Pallet) -> Bool {
+  after.cartons.is_prefix_of(before.cartons) and every position, carton in before.cartons {
+    numbers.has(carton.number) == (position >= after.cartons.size)
+  }
 }
 
 // Takes these cartons off a pallet, from the top down, as far as that leaves no gap. A gap could
 // only be filled out of order, and a pick that's underway would leave one beneath it.
 fn Jobs.unstack(edit self, robot: Robot, numbers: [Int]) {
+  spec stacked = (old @line).pallet(robot).cartons
+  claim @underway == old @underway and @started == old @started
+  claim @line.scanned == old @line.scanned
+  claim every other: Robot {
+    other == robot or @line.pallet(other) == (old @line).pallet(other)
+  }
+
+  claim @line.pallet(robot).cartons.is_prefix_of(stacked)
+  claim every position in @line.pallet(robot).cartons.size..stacked.size {
+    numbers.has(stacked[position].number)
+  }
+
+  claim every carton: Carton {
+    @line.lifted.has(carton)
+      == ((old @line).lifted.has(carton) or stacked[@line.pallet(robot).cartons.size..].has(carton))
+  }
+
+  claim if numbers.all(number => (old @line).is_lifted(number)) { self == old self }
+  claim every number: Int {
+    leaves_no_gap(old self, robot, number, numbers)
+      == @line.pallet(robot).cartons.all(carton => carton.number != number)
+  }
+
+  prove every carton in stacked { not @line.is_lifted(carton.number) } by {
+    line.stacked_is_not_lifted(@line, carton)
+  }
+
   if @is_busy(:robot(robot)) { return }
   while @line.pallet(robot).cartons.last() is some(top) and numbers.has(top.number) {
     @line.unstack(robot)

@@ -249,6 +249,15 @@ pub proof fn is_as_scanned(line: Line, carton: Carton) {
   }
 }
 
+pub proof fn stacked_is_not_lifted(line: Line, carton: Carton) {
+  claim if line.is_on_a_pallet(carton) { not line.is_lifted(carton.number) }
+
+  is_as_scanned(line, carton)
+  if line.lifted.first_where(each => each.number == carton.number) is some(other) {
+    is_as_scanned(line, other)
+  }
+}
+
 pub fn Line.is_lifted(self, number: Int) -> Bool { @lifted.any(carton => carton.number == number) }
 
 pub fn Line.is_on_a_pallet(self, carton: Carton) -> Bool {
@@ -277,6 +286,12 @@ pub fn Line.lift(edit self, carton: Carton) {
 // Records that the operator has taken off the carton that a robot stacked last.
 pub fn Line.unstack(edit self, robot: Robot) {
   proved require @pallet(robot).cartons.size > 0
+
+  spec stacked = (old self).pallet(robot).cartons
+  claim @pallet(robot).cartons == stacked[..stacked.size - 1]
+  claim @lifted == old @lifted + [stacked[stacked.size - 1]] and @scanned == old @scanned
+  claim if robot == :a { @pallet_b == old @pallet_b } else { @pallet_a == old @pallet_a }
+  claim @infeed == old @infeed and @lanes == old @lanes and @recirculation == old @recirculation
 
   edit pallet = if robot == :a { @pallet_a } else { @pallet_b }
   @lifted.push(pallet.cartons.remove(pallet.cartons.size - 1))
