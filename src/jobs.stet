@@ -105,13 +105,10 @@ pub fn Jobs.lift(edit self, numbers: [Int]) {
   @unstack(:a, numbers)
   @unstack(:b, numbers)
 
+  // What's left to refuse is just what `can_lift` rules out.
   spec unstacked = self
   prove every number: Int {
     can_lift(old self, number, numbers) == can_lift_off_line(self, number)
-  }
-
-  prove every number: Int {
-    if (old @line).is_lifted(number) { @line.is_lifted(number) }
   }
 
   prove every number: Int {
@@ -119,9 +116,6 @@ pub fn Jobs.lift(edit self, numbers: [Int]) {
   }
 
   for at, number in numbers {
-    invariant if numbers.all(each => (old @line).is_lifted(each)) { self == old self }
-    invariant @line.pallet_a == unstacked.line.pallet_a
-      and @line.pallet_b == unstacked.line.pallet_b
     invariant every each in numbers[..at] { can_lift_off_line(unstacked, each) }
     invariant every other: Int {
       @line.is_lifted(other) == (numbers[..at].has(other) or unstacked.line.is_lifted(other))
@@ -165,6 +159,7 @@ fn Jobs.unstack(edit self, robot: Robot, numbers: [Int]) {
       == @line.pallet(robot).cartons.all(carton => carton.number != number)
   }
 
+  // This is why lifting a carton again can't take another off a pallet.
   prove every carton in stacked { not @line.is_lifted(carton.number) } by {
     line.stacked_is_not_lifted(@line, carton)
   }
@@ -190,14 +185,10 @@ fn Jobs.lift_off_line(edit self, number: Int) {
 
   prove every each in @line.pallet_a.cartons + @line.pallet_b.cartons + @line.lifted {
     @line.scanned.get(each.number - 1) == each
-  } by {
-    line.is_as_scanned(@line, each)
   }
 
   prove every job in @underway {
     @line.scanned.get(job.move.carton.number - 1) == job.move.carton
-  } by {
-    line.is_as_scanned(@line, job.move.carton)
   }
 
   if not 1 <= number <= @line.scanned.size {

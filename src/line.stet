@@ -252,7 +252,6 @@ pub proof fn is_as_scanned(line: Line, carton: Carton) {
 pub proof fn stacked_is_not_lifted(line: Line, carton: Carton) {
   claim if line.is_on_a_pallet(carton) { not line.is_lifted(carton.number) }
 
-  is_as_scanned(line, carton)
   if line.lifted.first_where(each => each.number == carton.number) is some(other) {
     is_as_scanned(line, other)
   }
