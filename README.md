@@ -65,20 +65,21 @@ after a timeout, and cartons on the loop get their whole travel time again.
 
 Two options say what you've done in between. Both are saved at once, so you needn't give them again.
 
-- **`--lift N`**, which may be repeated: you've taken carton N off a lane, the loop or the infeed.
-  Those behind it close up, and disagreements about its product no longer count. The report lists it
-  after the infeed, as in `lifted: 2 soap, 4 eggs`. If you put it back, it's scanned as a new carton.
+- **`--lift N`**, which may be repeated: you've taken carton N off a lane, the loop, the infeed or
+  [a pallet](#replacing-a-stacked-carton). On the line, those behind it close up. Disagreements about
+  its product no longer count. The report lists it after the infeed, as in `lifted: 2 soap, 4 eggs`.
+  If you put it back, it's scanned as a new carton.
 - **`--more`**: you're adding cartons at the back of the infeed. The batch's size is forgotten, and
   so is every disagreement about it or about a carton outside the batch.
 
 | After | To carry on |
 |-|-|
-| `complete` | There's nothing left to do, and a resume says so again. Clear the line, and use a new FILE for the next batch |
+| `complete` | There's nothing left to do, and a resume says so again, unless you lift a carton off a pallet. Clear the line, and use a new FILE for the next batch |
 | `stopped`, a kill or a power cut | Resume |
 | `disconnected` | Mend the link, and resume |
 | `jammed` | Take cartons that are in the way off the lanes or the loop, and resume with `--lift` for each. If a pallet still needs one, put it at the back of the infeed, and add `--more` |
 | `short` | Add the products that the pallets need, and resume with `--more` |
-| `contradicted` | Take off each `(doubtful)` carton, and resume with `--lift` for it. For any other disagreement, or to add a replacement, give `--more`. No new move starts while a disagreement is left. A doubtful carton that's on a pallet can't be lifted, so then clear the line and use a new FILE |
+| `contradicted` | Take off each `(doubtful)` carton, and resume with `--lift` for it. For any other disagreement, or to add a replacement, give `--more`. No new move starts while a disagreement is left. For one that's on a pallet, see [below](#replacing-a-stacked-carton) |
 | `unconfirmed` | Mend the device, and resume. Each move that's listed is repeated, as `--attempts` allows. If you make one by hand, see that the equipment won't make it too, and have `done N` sent to the resumed run |
 | `unsaved` | Mend what the log names, such as a full disk, and resume. That report may be ahead of FILE, and the equipment's repeats make up the difference |
 
@@ -91,9 +92,36 @@ A start is refused, with exit code 2 and a line that says why, if:
   crash cut short isn't damage.
 - The plan differs from the saved run's in more than layout.
 - `--lift` or `--more` has no saved run to resume.
-- Any carton to lift hasn't been scanned, is on a pallet, or is in a move that's underway.
+- Any carton to lift hasn't been scanned, or is in a move that's underway.
+- Any carton to lift is on a pallet, and one that was stacked after it isn't lifted too, or a pick
+  for that pallet is underway.
 
 A refused start sends nothing, and leaves FILE as it was.
+
+### Replacing a stacked carton
+
+If a carton on a pallet is crushed or `(doubtful)`:
+
+1. Stop the run, unless it has ended, and read the report. If there's none, or it says `unconfirmed`
+   or `unsaved`, resume and stop the run first, so that no pick is underway.
+2. Take the carton off, **and every carton that's listed after it on that pallet's line,** even in
+   the same layer. A pallet is only ever stacked in your order, so a robot won't fill a gap under or
+   between other cartons. Stop as soon as you see the trouble, and there will be few of them.
+3. The pallet needs each of those products again, and any carton of the product will do, such as a
+   spare that's on the line. Put any that are lacking at the back of the infeed. The sound cartons
+   that you took off can go there too, and are scanned under new numbers.
+4. Resume with `--lift` for each carton that you took off, in any order, and with `--more` if you
+   added any. One start may lift from both pallets and from the line.
+
+Say that the report has `pallet a (complete): 1 water, 2 water, 3 chips`:
+
+    tmp/main plan.json --state batch-17 --lift 3 --more            # to replace the chips
+    tmp/main plan.json --state batch-17 --lift 2 --lift 3 --more   # or, to replace carton 2
+
+The robot puts each replacement in the same layer and slot, by a move with a new number. A run that
+was `complete` carries on like any other, and ends `short` if the batch has no replacement. The count
+of diversions stays as it was. If the start is refused, nothing was lifted, so mend the command, or
+put the cartons back where they were before you resume without it.
 
 ## Equipment messages
 
@@ -172,8 +200,11 @@ does its duties. They start from the plan and the messages as they were parsed.
   diversions. If nothing is lifted, every carton keeps its place.
 - Each move underway then counts as sent once, each carton on the loop gets its whole travel time,
   and only a disagreement that's left halts the run.
-- A lift is accepted just when the carton has been scanned, and is neither on a pallet nor in a move
-  that's underway. The cartons that count as lifted are exactly those named, now or earlier.
+- Lifts are accepted just when each carton has been scanned and isn't in a move that's underway, and
+  for one on a pallet, all those stacked after it are lifted too and its robot has no pick underway.
+  The cartons that count as lifted are exactly those named, now or earlier.
+- A pallet loses just the cartons that are lifted, and each of the others keeps its slot, with no gap
+  before it. So the next pick for that pallet is to the first slot that was emptied.
 - `--lift` drops just the disagreements about that carton's product. `--more` drops just those that
   aren't about a product, and the batch's size.
 
@@ -220,8 +251,11 @@ that the line reader, which is given no limit, never finds a line too long.
   also killed again and again. A disk has to keep what it has synced, and write a sector whole.
 - That each save is all or nothing, that damage is noticed, that one run at a time has the state
   file, and that a refused start sends nothing and leaves the file as it was.
-- That `--lift` and `--more` needn't be given again, and that a resumed run has the other cartons in
-  their old order after a lift.
+- That `--lift` and `--more` needn't be given again, so that a kill never brings a carton back onto
+  its pallet, and that the cartons on the line are in their old order after a lift.
+- That a run goes on to replace the cartons that were lifted off its pallets. Random batches are
+  stopped or killed, and have random stacked cartons lifted.
+- That a state file from before cartons could be lifted off a pallet still resumes.
 - That both robots and the conveyor work at once.
 - The choice of lanes, which cartons are let in while a robot works, ties between diversions, and
   which lane is cleared when no needed carton has been scanned yet.
