@@ -85,7 +85,7 @@ pub fn Jobs.start(edit self, move: Move) -> Job {
 }
 
 // Records that the operator has taken these cartons off, in any order. Lifting one again changes
-// nothing.
+// nothing. A failure may leave some of them lifted, so the start is then refused as a whole.
 pub fn Jobs.lift(edit self, numbers: [Int]) {
   claim fails == numbers.any(number => not can_lift(old self, number, numbers))
   claim @underway == old @underway and @started == old @started
