@@ -166,7 +166,8 @@ waits for the `done` of each move that was underway, so that has to be sent agai
 ## What's proved
 
 These hold for the coordinator's record of the line, which is true to the real one if the equipment
-does its duties. They start from the plan and the messages as they were parsed.
+does its duties. They start from the plan and the messages as they were parsed. A line that can't be
+read is skipped, so it can't halt a run or put a carton in doubt.
 
 **Cartons**
 - Each pallet holds the products that the plan lists, in that order, and no lane or loop holds more
@@ -182,7 +183,7 @@ does its duties. They start from the plan and the messages as they were parsed.
   exactly those whose product was changed. Printing all that in the report is only tested.
 
 **Commands and confirmations**
-- Before it starts, repeats or gives up a move, the coordinator reads until a read comes back empty.
+- Before it starts, repeats or gives up a move, the coordinator reads until no more input is waiting.
   If the input never lets up, it acts after each MiB.
 - Each move that a run starts has its command written once, unless output has failed, or the run was
   halted during the save and took the move back. The only other things written are repeats and `seen`.
@@ -193,22 +194,29 @@ does its duties. They start from the plan and the messages as they were parsed.
 
 **Saving and resuming**
 - With a state file, each message that changes the record and each new move is added to the next
-  save. No new move's command is written until that save has succeeded, and a `seen` is only made up
-  when all that was heard is saved. That the file gives the same record back is only tested.
+  save. A new move's command or a `seen` only goes out once that save has succeeded. That a save
+  reaches the file, and that the file gives the same record back, is only tested.
+- It isn't proved that a `seen` covers only recorded cartons. A carton beyond the batch's `end` is
+  answered with `seen all`, though it isn't recorded. See [REVIEWS.md](REVIEWS.md).
 - A run only resumes under the plan that was saved. From the record that's read back, it keeps every
   scanned carton, the moves underway with their numbers, the last number used and the count of
   diversions. If nothing is lifted, every carton keeps its place.
-- Each move underway then counts as sent once, each carton on the loop gets its whole travel time,
-  and only a disagreement that's left halts the run.
-- Lifts are accepted just when each carton has been scanned and isn't in a move that's underway, and
-  for one on a pallet, all those stacked after it are lifted too and its robot has no pick underway.
-  The cartons that count as lifted are exactly those named, now or earlier.
+- On resuming, each move underway counts as sent once, and each carton on the loop as just diverted.
+  An earlier stop or lost link no longer halts the run, but a disagreement that's left does.
+- A carton can be lifted if it has been scanned and isn't in a move that's underway. If it's on a
+  pallet, all those stacked after it have to be lifted too, and its robot must have no pick underway.
+  Any other lift is refused. The cartons that count as lifted are exactly those named, now or earlier.
 - A pallet loses just the cartons that are lifted, and each of the others keeps its slot, with no gap
   before it. So the next pick for that pallet is to the first slot that was emptied.
 - `--lift` drops just the disagreements about that carton's product. `--more` drops just those that
   aren't about a product, and the batch's size.
 
 **Choosing moves**
+
+These hold at the moment when a move is chosen. Once it's underway, it's seen through, even if a lift
+changes what's needed. So after a lift, it may divert a needed carton, or give the last free place to
+one that's no longer needed.
+
 - A pick that can start comes before any other move, and is from the lowest lane. If both robots can
   pick, the one with more cartons left to stack chooses first, or robot a if they're level. So when
   both are free and need the same carton, that one gets it.
@@ -221,9 +229,10 @@ does its duties. They start from the plan and the messages as they were parsed.
 **Endings**
 - Once a `stop` line or a signal has been read, no new move starts. Unless the input ends, a run
   only ends when each move has been confirmed or its last attempt has timed out.
-- Only `unconfirmed` leaves a move underway, and it always does.
-- `complete` means that both pallets hold all that the plan lists, from a scanner that hasn't
-  contradicted itself.
+- Only `unconfirmed` leaves a move underway, and it always does. After `unsaved`, though, the state
+  file may have moves underway that the report doesn't.
+- `complete` means that both pallets hold all that the plan lists, and that no disagreement is left.
+  Those that `--lift` or `--more` dropped don't count.
 - `jammed` and `short` mean that a pallet is unfinished, and that no conveyor moves at all could
   free a needed carton, whatever is still to be scanned. It's `short` only if the whole batch has
   been scanned and no needed carton is left, and `jammed` only if one is left or may yet come.
@@ -249,10 +258,11 @@ that the line reader, which is given no limit, never finds a line too long.
   another. Random batches are killed, stopped, and cut off from their power or their disk at any
   moment, and the last report is compared with where the cartons really are. The built program is
   also killed again and again. A disk has to keep what it has synced, and write a sector whole.
+  These tests miss the carton beyond the batch's `end` that's described above, which can be lost.
 - That each save is all or nothing, that damage is noticed, that one run at a time has the state
   file, and that a refused start sends nothing and leaves the file as it was.
 - That `--lift` and `--more` needn't be given again, so that a kill never brings a carton back onto
-  its pallet, and that the cartons on the line are in their old order after a lift.
+  its pallet, and that the other cartons on the line keep their places and their order after a lift.
 - That a run goes on to replace the cartons that were lifted off its pallets. Random batches are
   stopped or killed, and have random stacked cartons lifted.
 - That a state file from before cartons could be lifted off a pallet still resumes.
