@@ -76,3 +76,82 @@ I tried each of these. None is counted as a bug, but each could hurt a user.
   largest capacities and timeouts.
 - Large runs. 5,000 cartons were lifted and stacked again in 4 s, and 100,000 were stacked in 70 s.
   No run averaged as much as a millisecond a move.
+
+## 2027-01-06, of a47c364
+
+A second review of the same code, which looked where the first didn't. The first one's bug is still
+open.
+
+### Bug: a changed product is acknowledged before it's saved, and the resumed run stacks the carton
+
+The scanner corrects a carton while its first report is being saved, and then the run is killed or
+its next save fails. The plan is:
+
+    {"lanes": [2], "recirculation": {"capacity": 2, "travel_ms": 0}, "pallets": {"a": [["x"]], "b": []}}
+
+Run it with `--state run`, and keep the input open:
+
+| What happens | The program answers |
+|-|-|
+| `carton 1 x` and `end 1`, in one write | |
+| `carton 1 bleach`, as soon as `run` starts to grow | **`seen all`**, and no `feed` |
+| `kill -9`, as soon as that's read | |
+| A resume with `--timeout 50ms`. The scanner has nothing left to repeat | `feed 1 carton 1 lane 1` |
+| `done 1` | **`pick 2 carton 1 lane 1 robot a layer 1 slot 1`** |
+| `done 2` | It ends **`complete`**, with exit code 0 and `pallet a (complete): 1 x` |
+
+That happened in 38 of 40 tries. With the file limited to 102 bytes (RLIMIT_FSIZE) in place of the
+kill, it happened in all 40. The first run then ends `contradicted` and `unsaved`, after its
+`seen all`, and a plain resume drops the disagreement. The window is one save long, so a slow disk
+widens it. To hit it with ease, run under `strace -f -e inject=fsync:delay_enter=200000`, and send
+the correction 100 ms after the first report.
+
+**The right answer:** either the resumed run ends `contradicted`, with `carton 1 was x, then bleach`,
+or the first run sends no `seen`, so that the scanner repeats the correction. Rule 10 of NOTES.md says
+that no `seen` goes out "until what it rests on is saved", and rule 8 that only `--lift` and `--more`
+drop a disagreement. README.md says of `unsaved` that "the equipment's repeats make up the difference".
+
+**What it did:** it had heard the correction before it answered, since it held back the feed. Yet the
+correction wasn't saved, and the bleach was stacked as an x. After the kill, nothing warned of that.
+
+### For the owner to decide
+
+I tried each of these. None is counted as a bug, but each could hurt a user.
+
+1. **A batch that arrives in perfect order is still sent around the loop,** if products repeat. With
+   one pallet, lanes `[8, 8, 8, 8]`, and a pick that takes 3.5 times as long as a conveyor move, five
+   batches of 200 cartons of 10 products took 25 to 80 diversions each. With one lane, they took none.
+   A small case is `x x x x y z y` with lanes `[4, 4]`: the robot takes carton 7 from lane 1, so
+   carton 5 has to be diverted. README.md does say that the count needn't be the fewest over a batch.
+2. **A resumed run can finish before the scanner repeats an unsaved correction.** With a full disk,
+   `carton 1 bleach` came during the last pick, and the run ended `contradicted` and `unsaved`. The
+   resumed run got `done 2` first, and ended `complete` with no mark. No later resume reads the
+   scanner, so only the earlier report shows the doubt.
+3. **After `unsaved` for a state file that was moved or removed, "resume" starts a new run** without
+   saying so. With a carton on the pallet, it answered `carton 2 y` with `seen 0`, and when stopped,
+   reported `pallet a (needs x): empty`. Should a run say whether it's new or resumed?
+4. **Giving `--more` again after a kill hides `short`.** It's easily done by repeating the command.
+   The scanner's new `end` has had its `seen all`, so the run waits in silence for another.
+5. **With `--attempts 1`, a move that was saved but never sent is never sent.** After a kill during
+   that save, a resume ends `unconfirmed`, and the carton can't be lifted. The move has to be made by
+   hand, or the run resumed with more attempts, which isn't safe unless it really was never sent.
+6. **Lines that end in a bare carriage return,** as from some serial scanners, are never read, and
+   nothing is logged.
+7. **Very long lanes are slow once they fill.** With two lanes of the largest capacity, a slow robot
+   and different products in order, 2,000 cartons took 8 s and 4,000 took 59 s. I gave up on 10,000
+   after 150 s, a quarter of the way. No answer took over 0.2 s, so real equipment would hardly notice.
+
+### What else I tried, and found right
+
+- 30,000 batches with one early carton, under lopsided timings of the robots, conveyor and scanner.
+  None took more than one diversion. And 5,000 batches in which the pallets share no product, each
+  under four timings: whether a batch was completed never depended on the timing.
+- A disk error or a kill at each write and sync of a small run, from the file's creation on. Each
+  resumed to the right pallet, gave no number to two moves, and left no stray file. Of four runs that
+  started together on a new file, just one went on, in each of 200 tries.
+- The equipment on a Unix socket, on TCP with CRLF, and on a raw or cooked terminal, and a terminal
+  that hangs up. A standard error that's full, closed by its reader, or read late after a signal.
+- Seven stop signals during one move, with the default 90 s of retries. `nohup`, a process that's
+  suspended past its timeout, and the loop's travel time by the clock.
+- Plans with missing, repeated, null or mistyped fields, malformed options, and state files with the
+  longest names, in a missing folder or behind a dangling link.
