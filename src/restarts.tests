@@ -252,6 +252,35 @@ test "a carton that's reported during a save isn't acknowledged until it's saved
   })
 }
 
+type Mishap = kill | power_cut | full_disk
+
+// The scanner sends `first`, and then `meanwhile` while that's being saved. The mishap cuts the
+// next save short. Returns all that the run sent.
+fn cut_off_after_one_save(first: Str, meanwhile: Str, mishap: Mishap) -> Text {
+  var session = Session()
+  _ = session.say("")
+  set_disk_fault(:slow(1s))
+  expect session.say(first) == "" and session.say(meanwhile) == ""
+
+  // This is during the last of that save's four syncs.
+  expect session.output_after(3300ms) == ""
+  if mishap == :full_disk { set_disk_fault(:full, optional: true) }
+  wait(1s)
+  if mishap == :power_cut { power_loss() } else { session.kill() }
+  set_disk_fault(:ok)
+  session.process.stdout()
+}
+
+test "a correction that comes during a save isn't acknowledged until it's saved too"
+    with scenarios {
+  with_plan(plan_text(layer: `"x"`), () => {
+    expect cut_off_after_one_save("carton 1 x\nend 1\n", "carton 1 bleach\n", each(Mishap.all))
+      == ""
+    expect report_of("", "carton 1 bleach\nend 1\ndone 1\n", 3)
+      .contains("{contradicted}  carton 1 was x, then bleach\npallet a (needs x): empty\n")
+  })
+}
+
 // Confirms each move at once, until the run has no more to send.
 fn Session.work_through(edit self, scans: Str) {
   var output = @say(scans)
