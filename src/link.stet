@@ -196,15 +196,17 @@ fn Link.send_due(edit self, signals: sockets.SignalQueue, now: MonotonicTime) ->
   claim Link.listen.calls.size == Link.may_still_send.calls.size
 
   // What's written is any acknowledgment that's owed, and then one command for each job that was
-  // repeated, or started and not withdrawn.
+  // repeated, or started and not withdrawn. An acknowledgment is worded when all is saved, and is
+  // only written if the scanner hasn't gone back on anything since.
   claim Link.write.calls.size == 1
   claim before Link.acknowledgment_for(_, is_owed) { is_owed == old @owes_acknowledgment }
   claim before Link.write(link, output) {
-    any Link.acknowledgment_for returned acknowledged {
+    any Link.acknowledgment_for(saved, _) returned acknowledged {
+      is_still_true = link.coordinator.disagreements == saved.coordinator.disagreements
       any Coordinator.repeat_overdue returned repeated {
         any Coordinator.start_moves returned started {
           output
-            == acknowledged
+            == (if is_still_true { acknowledged } else { "" })
               + messages.commands(link.plan, repeated)
               + messages.commands(link.plan, if Coordinator.withdraw called { [] } else { started })
         }

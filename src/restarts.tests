@@ -281,6 +281,60 @@ test "a correction that comes during a save isn't acknowledged until it's saved 
   })
 }
 
+// There are few of each, so that reports often repeat or clash.
+type Number = Int where 1 <= it <= 3
+type Label = x | y
+type Report = carton(Number, Label) | end(Number)
+type Reports = List<Report> where it.size <= 4
+
+fn scanner_lines(reports: [Report]) -> Text {
+  lines = reports.map(report => match report {
+    :carton(number, label) => "carton {number} {label.name}\n"
+    :end(total) => "end {total}\n"
+  })
+
+  lines.join("")
+}
+
+// Whether any `seen` in this output tells the scanner to stop repeating a report.
+fn is_covered(report: Report, output: Str) -> Bool {
+  output.lines().filter_map(line => line.strip_prefix("seen ")).any(count => {
+    count == "all"
+      or (report is :carton(number, _) and number <= (count.to_int() else panic("a count")))
+  })
+}
+
+// The disagreements in a final report, and the cartons that it lists, without their marks.
+fn on_record(report: Str) -> Set<Text> {
+  var found = Set<Text>()
+  for line in report.lines() {
+    if line.starts_with("  carton ") or line.starts_with("  batch ") { found.add(line) }
+    if line.strip_prefix("infeed: ") is some(cartons) {
+      for carton in cartons.split_text(", ") { found.add(carton.cut_text(" (").0) }
+    }
+  }
+
+  found
+}
+
+test "whatever the scanner says during a save, it's either kept or left for it to repeat" (
+  meanwhile: Reports,
+  mishap: Mishap,
+) with scenarios {
+  with_plan(scene: () => {
+    var first: List<Report> = [:carton(1, :x)]
+    if each(false, true) { first.push(:carton(2, :y)) }
+    if each(false, true) { first.push(:end(first.size)) }
+
+    output = cut_off_after_one_save(scanner_lines(first), scanner_lines(meanwhile), mishap)
+    reports = first + meanwhile
+    repeats = reports.filter(report => not is_covered(report, output))
+    resumed = run_command("plan --state run", input: scanner_lines(repeats))
+    undisturbed = run_command("plan", input: scanner_lines(reports))
+    expect on_record(resumed.stderr).has_all(on_record(undisturbed.stderr))
+  })
+}
+
 // Confirms each move at once, until the run has no more to send.
 fn Session.work_through(edit self, scans: Str) {
   var output = @say(scans)
