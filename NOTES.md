@@ -22,8 +22,9 @@
    cartons whose product is in doubt. Only `--lift` and `--more` drop a disagreement.
 9. However and whenever a run with `--state` ends, resuming it loses no acknowledged carton, makes
    no move twice, and never gives a move's number to a different move.
-10. No command or `seen` goes out until what it rests on is saved. All that the final report lists
-    is saved too, unless it says `unsaved`.
+10. No command or `seen` goes out until what it rests on is saved. So whatever a `seen` covers, of
+    the reports heard before it was sent, survives a kill or a failed save. All that the final
+    report lists is saved too, unless it says `unsaved`.
 11. A refused start sends nothing, and leaves the state file as it was.
 12. A lift is saved before anything else happens, so a kill never brings the carton back onto its
     pallet or the line.
@@ -83,6 +84,8 @@
   long it took to save.
 - If a stop, a contradiction or the end of input comes while a new move is being saved, that move
   isn't sent, and doesn't use up its number. After a crash at that moment, it counts as underway.
+  A contradiction also holds back the `seen` until the next save, so a run that then has no move
+  underway ends without sending one.
 - After a save fails, nothing more is saved and no `seen` is sent. The report still gives all that
   the run heard, so it may be ahead of the state file. `unsaved` replaces `complete`, `jammed`,
   `short`, `stopped` and `disconnected`. `unconfirmed` and `contradicted` keep the headline, and the

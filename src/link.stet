@@ -202,7 +202,8 @@ fn Link.send_due(edit self, signals: sockets.SignalQueue, now: MonotonicTime) ->
   claim before Link.acknowledgment_for(_, is_owed) { is_owed == old @owes_acknowledgment }
   claim before Link.write(link, output) {
     any Link.acknowledgment_for(saved, _) returned acknowledged {
-      is_still_true = link.coordinator.disagreements == saved.coordinator.disagreements
+      is_still_true =
+        link.coordinator.disagreements.keys() == saved.coordinator.disagreements.keys()
       any Coordinator.repeat_overdue returned repeated {
         any Coordinator.start_moves returned started {
           output
@@ -243,16 +244,22 @@ fn Link.send_due(edit self, signals: sockets.SignalQueue, now: MonotonicTime) ->
   is_held_up = @journal.is_behind()
   @journal.save()
   if @journal.has_failed { @coordinator.halt_for(:stopped) }
-  acknowledgment = @acknowledgment_for(replace(edit @owes_acknowledgment, false))
+  var acknowledgment = @acknowledgment_for(replace(edit @owes_acknowledgment, false))
+  spec worded = acknowledgment
+  spec known = @coordinator.disagreements.keys()
   if is_held_up {
     if not started.is_empty() and not @may_still_send(signals, started) {
       @coordinator.withdraw(replace(edit started, []))
       @journal.note(:withdrawn)
+
+      // A disagreement that has just been heard isn't saved, and a `seen` would end its repeats.
+      if @coordinator.halt == :contradicted { acknowledgment = "" }
     }
 
     @coordinator.restart_timers(repeated + started, Clock.monotonic())
   }
 
+  prove acknowledgment == if @coordinator.disagreements.keys() == known { worded } else { "" }
   @write(acknowledgment + messages.commands(@plan, repeated) + messages.commands(@plan, started))
 
   // This comes last, so that a stalled log can't put off a new move until after a stop.

@@ -281,6 +281,19 @@ test "a correction that comes during a save isn't acknowledged until it's saved 
   })
 }
 
+test "that correction is acknowledged after the next save, if the run is still going"
+    with scenarios {
+  with_plan(scene: () => {
+    var session = picking()
+    set_disk_fault(:slow(1s))
+    expect session.say("carton 2 y\nend 2\n") == "" and session.say("carton 2 bleach\n") == ""
+    expect session.output_after(3500ms) == "" and session.output_after(1s) == "seen all\n"
+    session.kill()
+    set_disk_fault(:ok)
+    expect report_of("", "done 2\n", 3).contains("{contradicted}  carton 2 was y, then bleach\n")
+  })
+}
+
 // There are few of each, so that reports often repeat or clash.
 type Number = Int where 1 <= it <= 3
 type Label = x | y
