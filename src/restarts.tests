@@ -453,6 +453,21 @@ test "a short batch is made up with more cartons" with scenarios {
   })
 }
 
+test "a carton beyond the batch's end isn't acknowledged, so it's stacked after --more"
+    with scenarios {
+  with_plan(scene: () => {
+    var session = Session()
+    expect session.say("carton 1 x\nend 1\n") == "seen all\n{feed_x}"
+    expect session.say("carton 2 y\nend 2\n") == "seen 1\n"
+    expect session.say("done 1\n") == "" and session.has_ended(3, contradicted)
+
+    session = Session("--more")
+    session.work_through("carton 2 y\nend 2\n")
+    expect session.process.stdout().lines().has("seen all")
+    expect session.has_ended(0, "{complete}pallet a (complete): 1 x, 2 y\n")
+  })
+}
+
 test "adding cartons settles every disagreement but one about a product" with scenarios {
   with_plan(scene: () => {
     input = "carton 1 x\nend 1\ncarton 2 y\ncarton 1 z\ncarton 0 x\nend 2\n"
