@@ -340,6 +340,14 @@ fn Amendments.unsettled(self, heard: Set<Disagreement>) -> Set<Disagreement> {
 
 pub fn Coordinator.has_whole_batch(self) -> Bool { @batch_size == @jobs.line.scanned.size }
 
+// Whether the record has the batch's end and every carton up to it, and the scanner has told of no
+// other end or carton. Only then may it stop repeating everything.
+pub spec fn is_batch_on_record(run: Coordinator) -> Bool {
+  run.batch_size == run.jobs.line.scanned.size and every disagreement in run.disagreements {
+    disagreement is not (:batch_size(_, _) | :outside_batch(_))
+  }
+}
+
 // The numbers of the cartons whose product the scanner has changed.
 pub fn Coordinator.doubtful_cartons(self) -> Set<Size> {
   claim every number: Size {

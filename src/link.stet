@@ -5,7 +5,9 @@ import sockets
 import streams
 import system
 import tasks
-import ./coordinator { Coordinator, Outcome, has_seen_moves_through, is_outcome_of }
+import ./coordinator {
+  Coordinator, Outcome, has_seen_moves_through, is_batch_on_record, is_outcome_of,
+}
 import ./jobs { Job, Jobs }
 import ./journal { Journal }
 import ./messages
@@ -291,6 +293,12 @@ fn Link.acknowledgment_for(self, is_owed: Bool) -> Text {
   // Nothing is acknowledged unless all that has been heard is saved.
   proved require not @journal.is_behind()
   claim result.is_empty() == (not is_owed or @journal.has_failed)
+
+  // It covers what's on record, and no report that was refused.
+  claim if not result.is_empty() {
+    scanned = @coordinator.jobs.line.scanned.size
+    result == if is_batch_on_record(@coordinator) { "seen all\n" } else { "seen {scanned}\n" }
+  }
 
   if not is_owed or @journal.has_failed { return "" }
   scanned = @coordinator.jobs.line.scanned.size

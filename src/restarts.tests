@@ -309,11 +309,11 @@ fn scanner_lines(reports: [Report]) -> Text {
   lines.join("")
 }
 
-// Whether any `seen` in this output tells the scanner to stop repeating a report.
-fn is_covered(report: Report, output: Str) -> Bool {
+// Whether any `seen` in this output ends the repeats of a carton's report, or with none, of an
+// `end`.
+fn is_covered(carton: Int?, output: Str) -> Bool {
   output.lines().filter_map(line => line.strip_prefix("seen ")).any(count => {
-    count == "all"
-      or (report is :carton(number, _) and number <= (count.to_int() else panic("a count")))
+    count == "all" or (carton is some(number) and number <= (count.to_int() else panic("a count")))
   })
 }
 
@@ -341,7 +341,10 @@ test "whatever the scanner says during a save, it's either kept or left for it t
 
     output = cut_off_after_one_save(scanner_lines(first), scanner_lines(meanwhile), mishap)
     reports = first + meanwhile
-    repeats = reports.filter(report => not is_covered(report, output))
+    repeats = reports.filter(report => {
+      not is_covered(if report is :carton(number, _) { number } else { none }, output)
+    })
+
     resumed = run_command("plan --state run", input: scanner_lines(repeats))
     undisturbed = run_command("plan", input: scanner_lines(reports))
     expect on_record(resumed.stderr).has_all(on_record(undisturbed.stderr))
@@ -465,6 +468,35 @@ test "a carton beyond the batch's end isn't acknowledged, so it's stacked after 
     session.work_through("carton 2 y\nend 2\n")
     expect session.process.stdout().lines().has("seen all")
     expect session.has_ended(0, "{complete}pallet a (complete): 1 x, 2 y\n")
+  })
+}
+
+// The scanner numbers on and never changes a product, but may send any `end` at any time.
+type Event = next_carton | end(Number) | resume | resume_with_more
+type Events = List<Event> where it.size <= 8
+
+test "every carton that a `seen` covers is on record, whatever is said of the batch's size" (
+  events: Events,
+) with scenarios {
+  with_plan(scene: () => {
+    // The pick is never confirmed, so a run that's contradicted still answers.
+    var session = picking(), reported = 1, covered = 1
+    for event in events {
+      if event is :resume | :resume_with_more {
+        session.kill()
+        session = Session(if event is :resume { "" } else { "--more" })
+      }
+
+      if event is :next_carton { reported += 1 }
+      cartons =
+        List.filled_by(reported - covered, at => "carton {covered + at + 1} soap\n").join("")
+      output = session.say(cartons + if event is :end(total) { "end {total}\n" } else { "" })
+      while covered < reported and is_covered(covered + 1, output) { covered += 1 }
+    }
+
+    session.kill()
+    found = on_record(run_command("plan --state run").stderr)
+    for number in 2..=covered { expect found.has("{number} soap") }
   })
 }
 
