@@ -67,6 +67,8 @@
 - A scanner that changes a carton's product or the batch's size, or reports a carton outside the
   batch, winds the run down as at a stop. The record keeps what was said first, and a pick that's
   underway is still repeated after its carton's product changes.
+- While a disagreement about the batch's size or an outside carton is left, the answer is `seen N`
+  for the cartons on record, and never `seen all`. One about a product doesn't prevent `seen all`.
 - Directly under its `contradicted` line, the report gives each different disagreement once, in the
   order first heard, including those heard while the run winds down:
   - `carton 1 was tea, then bleach` for a changed product. "Was" is the product on record.

@@ -196,8 +196,9 @@ read is skipped, so it can't halt a run or put a carton in doubt.
 - With a state file, each message that changes the record and each new move is added to the next
   save. A new move's command or a `seen` only goes out once that save has succeeded. That a save
   reaches the file, and that the file gives the same record back, is only tested.
-- It isn't proved that a `seen` covers only recorded cartons. A carton beyond the batch's `end` is
-  answered with `seen all`, though it isn't recorded. See [REVIEWS.md](REVIEWS.md).
+- A `seen` counts just the cartons that were on record at that save. It's `seen all` just when those
+  are the whole batch, and no disagreement about its size or an outside carton is left. It isn't sent
+  if a disagreement has been heard since that save.
 - A run only resumes under the plan that was saved. From the record that's read back, it keeps every
   scanned carton, the moves underway with their numbers, the last number used and the count of
   diversions. If nothing is lifted, every carton keeps its place.
@@ -245,8 +246,7 @@ that the line reader, which is given no limit, never finds a line too long.
 
 ## What's only tested
 
-- Reading the plan and the options, splitting input into lines, and the text of each message,
-  including what `seen` acknowledges.
+- Reading the plan and the options, splitting input into lines, and the text of each message.
 - That signals and waiting input are noticed, that the loop sleeps for the right time, and that a
   carton gets its travel time before it's recalled.
 - The log, the final report and the exit code. Random batches are stopped, cut off or left with a
@@ -258,7 +258,8 @@ that the line reader, which is given no limit, never finds a line too long.
   another. Random batches are killed, stopped, and cut off from their power or their disk at any
   moment, and the last report is compared with where the cartons really are. The built program is
   also killed again and again. A disk has to keep what it has synced, and write a sector whole.
-  These tests miss the carton beyond the batch's `end` that's described above, which can be lost.
+- That a `seen` never ends the repeats of a report that a kill or a failed save then loses. Random
+  reports come during a save, and random cartons and ends come between resumes.
 - That each save is all or nothing, that damage is noticed, that one run at a time has the state
   file, and that a refused start sends nothing and leaves the file as it was.
 - That `--lift` and `--more` needn't be given again, so that a kill never brings a carton back onto

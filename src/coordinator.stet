@@ -340,6 +340,11 @@ fn Amendments.unsettled(self, heard: Set<Disagreement>) -> Set<Disagreement> {
 
 pub fn Coordinator.has_whole_batch(self) -> Bool { @batch_size == @jobs.line.scanned.size }
 
+// A report that disagreed about the batch's size isn't on record, so the scanner has to keep it.
+pub fn Coordinator.can_acknowledge_all(self) -> Bool {
+  @has_whole_batch() and @disagreements.all(each => each is :product(_, _, _))
+}
+
 // Whether the record has the batch's end and every carton up to it, and the scanner has told of no
 // other end or carton. Only then may it stop repeating everything.
 pub spec fn is_batch_on_record(run: Coordinator) -> Bool {

@@ -302,7 +302,7 @@ fn Link.acknowledgment_for(self, is_owed: Bool) -> Text {
 
   if not is_owed or @journal.has_failed { return "" }
   scanned = @coordinator.jobs.line.scanned.size
-  "{messages.acknowledgment(scanned, @coordinator.has_whole_batch())}\n"
+  "{messages.acknowledgment(scanned, @coordinator.can_acknowledge_all())}\n"
 }
 
 // After a write fails, the moves underway still get their time to be confirmed. Nothing more is
