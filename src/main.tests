@@ -218,6 +218,21 @@ test "each disagreement is given once, in the order first heard, even after a st
     ]
 }
 
+test "several words change the product of a carton that's on record" with scenarios {
+  expect disagreements("carton 1 x\ncarton 1 drain  cleaner\ncarton 1\tdrain cleaner \n")
+    == ["carton 1 was x, then drain cleaner"]
+}
+
+test "several words for any other carton are logged and skipped" with scenarios {
+  with_session((edit session) => {
+    line = "carton {each(0, 2, 3)} iced tea"
+    _ = session.say("carton 1 x\n{each("", "end 2\n")}{line}\nstop\n")
+    (log, some(report)) = session.process.stderr().cut('\n') else panic("it has a report")
+    expect log.starts_with("can't read line ") and log.ends_with(": \"{line}\"")
+    expect report.starts_with("stopped: ") and report.contains("infeed: 1 x\n")
+  })
+}
+
 test "an end that was refused isn't the size on record" with scenarios {
   expect disagreements(
     "carton 1 tea\ncarton 2 eggs\nend 1\nend 0\ncarton 3 cola\nend 1\nend 3\nend 1\n"
