@@ -5,7 +5,16 @@ import ./sample_lines { plan_of }
 
 // There are few of each, so that reports often repeat or clash.
 type Number = Int where 0 <= it <= 4
-type Label = x | y | z
+
+// What the scanner sends for a product, and how a report gives it.
+table Label | sent: Str  | shown: Str {
+  x         | "x"        | "x"
+  y         | "y"        | "y"
+  z         | "z"        | "z"
+  two       | "x y"      | "x y"
+  spaced    | " x \t y " | "x y"
+  three     | "z z z"    | "z z z"
+}
 
 type Step = next_carton(Label) | carton(Number, Label) | end(Number) | confirm_oldest | stop
 
@@ -20,7 +29,9 @@ fn Model.note(edit self, take line: Text) {
   if not @lines.has(line) { @lines.push(line) }
 }
 
-fn Model.hear_carton(edit self, number: Int, product: Str) {
+// Returns false for a line that's to be skipped.
+fn Model.hear_carton(edit self, number: Int, product: Str) -> Bool {
+  if product.has(' ') and not 1 <= number <= @products.size { return false }
   if @products.get(number - 1) is some(was) and was != product {
     @note("carton {number} was {was}, then {product}")
     @changed.push(number)
@@ -31,6 +42,8 @@ fn Model.hear_carton(edit self, number: Int, product: Str) {
   } else if number == @products.size + 1 {
     @products.push(product)
   }
+
+  true
 }
 
 fn Model.hear_end(edit self, total: Int) {
@@ -62,21 +75,26 @@ test "a report names every disagreement, and marks just the cartons whose produc
   var run = Coordinator(chosen, Patience { timeout: 10s, attempts: 1 }), model = Model {}
   for step in steps {
     text = match step {
-      :next_carton(label) => "carton {model.products.size + 1} {label.name}"
-      :carton(number, label) => "carton {number} {label.name}"
+      :next_carton(label) => "carton {model.products.size + 1} {label.sent}"
+      :carton(number, label) => "carton {number} {label.sent}"
       :end(total) => "end {total}"
       :confirm_oldest => "done {run.jobs.underway.first()?.number else 0}"
       :stop => "stop"
     }
 
-    match step {
-      :next_carton(label) => model.hear_carton(model.products.size + 1, label.name)
-      :carton(number, label) => model.hear_carton(number, label.name)
-      :end(total) => model.hear_end(total)
-      :confirm_oldest | :stop => {}
+    is_readable = match step {
+      :next_carton(label) => model.hear_carton(model.products.size + 1, label.shown)
+      :carton(number, label) => model.hear_carton(number, label.shown)
+      :end(total) => {
+        model.hear_end(total)
+        true
+      }
+      :confirm_oldest | :stop => true
     }
 
-    run.receive(messages.parse(text) else panic("a message"), now)
+    message = messages.parse(text)
+    expect (message is not none) == is_readable
+    run.receive(message else continue, now)
     _ = run.start_moves(now)
   }
 
