@@ -47,8 +47,8 @@
 - If no needed carton has been scanned and the batch hasn't ended, the cartons on the infeed are let
   in, with diversions if necessary, so that the scanner can see more. Then the coordinator waits
   without a time limit. If there's no room to free a further carton, the run ends as jammed.
-- A silent scanner is waited for without limit. So is a carton whose report can never be read, such
-  as `carton 1 iced tea`. It holds up all those behind it, and only the log says why.
+- A silent scanner is waited for without limit. So is a carton whose first report can never be read,
+  such as `carton 1 iced tea`. It holds up all those behind it, and only the log says why.
 - Spare cartons stay where they are when both pallets are complete.
 - A move counts as underway once its command is sent, so it's still retried after a stop. A second
   signal changes nothing. One that comes before the plan has been read ends the program at once,
@@ -67,6 +67,9 @@
 - A scanner that changes a carton's product or the batch's size, or reports a carton outside the
   batch, winds the run down as at a stop. The record keeps what was said first, and a pick that's
   underway is still repeated after its carton's product changes.
+- For a carton that's on record, even a lifted one, several words after the number are a changed
+  product in every way. The report joins them with single spaces. For any other carton, that line
+  can't be read. Nor can one with a control character or a non-ASCII space in a word.
 - While a disagreement about the batch's size or an outside carton is left, the answer is `seen N`
   for the cartons on record, and never `seen all`. One about a product doesn't prevent `seen all`.
 - Directly under its `contradicted` line, the report gives each different disagreement once, in the

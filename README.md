@@ -130,6 +130,7 @@ Each is one line. The conveyor and the two robots work at once, with one move ea
 | From the equipment | Meaning |
 |-|-|
 | `carton 3 tea` | The third carton on the infeed is tea. Cartons count from 1 |
+| `carton 3 iced tea` | A changed product, if carton 3 is on record. Otherwise it's logged and skipped |
 | `end 7` | The batch has 7 cartons in all |
 | `done 8` | Move 8 has been made |
 | `stop` | Finish the moves underway, and exit |

@@ -18,7 +18,7 @@ pub type Halt =
 
 // A report from the scanner that doesn't fit the record. `was` is what's on record.
 pub type Disagreement =
-  | product(carton: Size, was: Product, then: Product)
+  | product(carton: Size, was: Product, then: Text)
   | batch_size(was: Size, then: Size)
   | outside_batch(carton: Size)
 
@@ -154,8 +154,11 @@ pub fn Coordinator.receive(edit self, message: Message, now: MonotonicTime) -> i
 
   // The record changes for the next carton and for a job underway, and for nothing else.
   claim match message {
-    :carton(number, product) if not is_refused and number == (old @jobs).line.scanned.size + 1 =>
-      is_scanned(old @jobs.line, product, @jobs.line) and @jobs.underway == old @jobs.underway
+    :carton(number, product)
+      if not is_refused
+        and number == (old @jobs).line.scanned.size + 1
+        and Product.of(product) is some(word) =>
+          is_scanned(old @jobs.line, word, @jobs.line) and @jobs.underway == old @jobs.underway
     :done(number) if (old @jobs).underway.first_where(job => job.number == number) is some(job) =>
       is_finished(old @jobs, job, @jobs)
     else => @jobs == old @jobs
@@ -193,7 +196,7 @@ fn Coordinator.halt_over(edit self, take disagreement: Disagreement) -> Bool {
 }
 
 // A report that skips a number is dropped, since an earlier one was lost. The scanner repeats both.
-fn Coordinator.record_carton(edit self, number: Size, product: Product) -> Bool {
+fn Coordinator.record_carton(edit self, number: Size, product: Text) -> Bool {
   scanned = @jobs.line.scanned.size
   if number == 0 or (@batch_size is some(total) and number > total) {
     @halt_over(:outside_batch(number))
@@ -202,8 +205,8 @@ fn Coordinator.record_carton(edit self, number: Size, product: Product) -> Bool 
     was != product
       and not @jobs.line.is_lifted(number)
       and @halt_over(:product(number, was, product))
-  } else if number == scanned + 1 {
-    @jobs.scan(product)
+  } else if number == scanned + 1 and Product.of(product) is some(word) {
+    @jobs.scan(word)
     true
   } else {
     false

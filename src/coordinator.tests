@@ -11,7 +11,8 @@ fn Run.new(take plan: Plan) -> Run {
 // Passes on these lines from the equipment, and returns the commands that follow.
 fn Run.hear(edit self, lines: [Str]) -> List<Text> {
   for text in lines {
-    @coordinator.receive(messages.parse(text) else panic("a message"), @now)
+    message = messages.parse(text, @coordinator.jobs.line.scanned.size) else panic("a message")
+    @coordinator.receive(message, @now)
   }
 
   sent = @coordinator.repeat_overdue(@now) + @coordinator.start_moves(@now)

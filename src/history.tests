@@ -11,6 +11,7 @@ type Label = x | y | z
 type Step =
   | next_carton(Label)
   | carton(Number, Label)
+  | two_words(Number)
   | end(Number)
   | done(Number)
   | stop
@@ -40,6 +41,7 @@ test "a replay gives back the record, whatever was heard and however often it wa
     message: Message? = match step {
       :next_carton(label) => :carton(run.jobs.line.scanned.size + 1, "{label.name}")
       :carton(number, label) => :carton(number, "{label.name}")
+      :two_words(number) => :carton(number, "x y")
       :end(total) => :end(total)
       :done(index) => :done(run.jobs.underway.get(index % 2)?.number else index)
       :stop => :stop

@@ -159,7 +159,7 @@ fn Link.receive(edit self, take chunk: List<u8>, unsent: [Job]) {
   }
 
   // Every message that can be read is passed on, but for a `done` that comes before its command.
-  claim after messages.parse(_) returned some(parsed) {
+  claim after messages.parse(_, _) returned some(parsed) {
     Coordinator.receive(_, parsed, _) called
       or (parsed is :done(number) and unsent.any(job => job.number == number))
   }
@@ -171,7 +171,7 @@ fn Link.receive(edit self, take chunk: List<u8>, unsent: [Job]) {
 
   now = Clock.monotonic()
   while @lines.next_from_buffer(edit chunk, false) catch _ { panic("lines have no limit") } {
-    message = messages.parse(@lines.line()) else {
+    message = messages.parse(@lines.line(), @coordinator.jobs.line.scanned.size) else {
       if not @lines.line().trim().is_empty() {
         Log.line("can't read line {@lines.number}: {@lines.line().utf8_lossy()}")
       }

@@ -4,20 +4,29 @@ import ./plan { Plan, Product, listed_products }
 
 // What the equipment can say.
 pub type Message =
-  | carton(number: Size, product: Product)
+  | carton(number: Size, product: Text)  // A correction may have several words.
   | end(total: Size)
   | done(job: Size)
   | stop
 
-pub fn parse(line: [u8]) -> Message? {
+// `scanned` is how many cartons are on record.
+pub fn parse(line: [u8], scanned: Size) -> Message? {
   text = try line.utf8()
-  match text.words().list() {
-    ["carton", number, product] => :carton(try parse_number(number), try Product.of(product))
+  words = text.words().list()
+  match words {
+    ["carton", number, _, ..] => parse_carton(try parse_number(number), words[2..], scanned)
     ["end", total] => :end(try parse_number(total))
     ["done", job] => :done(try parse_number(job))
     ["stop"] => :stop
     else => none
   }
+}
+
+// A product is one word, so several can only say that a carton isn't what it was taken for.
+fn parse_carton(number: Size, words: [Str], scanned: Size) -> Message? {
+  if words.size > 1 and not 1 <= number <= scanned { return none }
+  if words.any(word => Product.of(word) is none) { return none }
+  :carton(number, words.join(" "))
 }
 
 fn parse_number(digits: Str) -> Size? { Size.of(try digits.parse_digits(10)) }

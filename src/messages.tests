@@ -1,7 +1,10 @@
 import ./line { Action, Carton, Move }
 import ./sample_lines { plan_of }
 
-test parse {
+// Reads a line when two cartons are on record.
+fn parsed(line: [u8]) -> Message? { parse(line, scanned: 2) }
+
+test parsed {
   "carton 12 cola"            => :carton(12, "cola")
   " done\t7 "                 => :done(7)
   "end 0"                     => :end(0)
@@ -13,16 +16,20 @@ test parse {
   "stop now"                  => none
   "done 1 2"                  => none
   "carton 1"                  => none
+  "carton 2 iced \t tea"      => :carton(2, "iced tea")
+  "carton 3 iced tea"         => none
+  "carton 0 iced tea"         => none
   "carton x cola"             => none
   "done 99999999999999999999" => none
 }
 
-expect parse(concat(["carton 1 ", [0xff]])) is none
-expect parse(concat(["carton 1 a", [0x1b]])) is none
+expect parsed(concat(["carton 1 ", [0xff]])) is none
+expect parsed(concat(["carton 1 a", [0x1b]])) is none
+expect parsed(concat(["carton 1 a b", [0x1b]])) is none
 
 test "any number and product are read as they were written" (number: Size, product: Product) {
-  expect parse("carton {number} {product}") == :carton(number, product)
-  expect parse("end {number}") == :end(number) and parse("done {number}") == :done(number)
+  expect parsed("carton {number} {product}") == :carton(number, product)
+  expect parsed("end {number}") == :end(number) and parsed("done {number}") == :done(number)
 }
 
 fn command_for(action: Action) -> Text {

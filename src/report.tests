@@ -92,7 +92,7 @@ test "a report names every disagreement, and marks just the cartons whose produc
       :confirm_oldest | :stop => true
     }
 
-    message = messages.parse(text)
+    message = messages.parse(text, run.jobs.line.scanned.size)
     expect (message is not none) == is_readable
     run.receive(message else continue, now)
     _ = run.start_moves(now)

@@ -435,6 +435,24 @@ test "lifting a doubtful carton lets the run go on, and needn't be given again" 
   })
 }
 
+test "a correction of several words is acknowledged, saved and lifted like any other"
+    with scenarios {
+  with_plan(scene: () => {
+    var session = picking()
+    expect session.say("carton 1 drain cleaner\n") == "seen 1\n"
+    session.kill()
+    expect report_of("", "done 2\n", 3).contains("""
+      {contradicted}  carton 1 was x, then drain cleaner
+      pallet a (needs y): 1 x (doubtful)
+      """)
+
+    session = Session("--lift 1")
+    expect session.say("carton 1 drain cleaner\n") == "seen 1\n"
+    session.work_through("carton 2 x\ncarton 3 y\n")
+    expect session.has_ended(0, complete) and not session.process.stderr().contains("can't read")
+  })
+}
+
 test "a short batch is made up with more cartons" with scenarios {
   with_plan(scene: () => {
     for scans in ["carton 1 x\nend 1\n", ""] {
