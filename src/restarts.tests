@@ -744,6 +744,75 @@ test "a lift off the infeed is answered as before" with scenarios {
   })
 }
 
+const new_run = "new run: the line and the pallets are taken to be empty\n"
+const already_complete = "resumed run: already complete, so nothing is moved\n"
+
+fn resumed_with(scanned: Int, stacked: Int) -> Text {
+  "resumed run: {scanned} scanned, {stacked} stacked\n"
+}
+
+test "a start says whether it's new or resumed, and counts lifted cartons as scanned"
+    with scenarios {
+  with_plan(scene: () => {
+    stopped = "stopped: every move that was underway has finished\n"
+    places = "pallet a (needs x): empty\npallet b (complete): empty\nlane 1: empty\nloop: empty\n"
+    expect run_command("plan --state run", input: "{x_and_y}stop\n") == CommandResult {
+      exit_code: 4,
+      stderr: "{new_run}{stopped}{places}infeed: 1 x, 2 y\ndiversions: 0\n",
+    }
+
+    resumed = resumed_with(2, 0)
+    changed = "{contradicted}  carton 1 was x, then drain cleaner\n"
+    for input in ["carton 1 drain  cleaner\ncarton 1 drain cleaner\n", ""] {
+      expect run_command("plan --state run", input: input) == CommandResult {
+        exit_code: 3,
+        stderr: "{resumed}{changed}{places}infeed: 1 x (doubtful), 2 y\ndiversions: 0\n",
+      }
+    }
+
+    added = "carton 1 drain cleaner\ncarton 3 x\nend 3\nstop\n"
+    expect run_command("plan --state run --lift 1 --more", input: added) == CommandResult {
+      exit_code: 4,
+      stderr: "{resumed}{stopped}{places}infeed: 2 y, 3 x\nlifted: 1 x\ndiversions: 0\n",
+    }
+
+    // A run with no state file has no such line.
+    skipped = "can't read line 2: \"carton 2 iced tea\"\n"
+    expect run_command("plan", input: "carton 1 x\ncarton 2 iced tea\nstop\n") == CommandResult {
+      exit_code: 4,
+      stderr: "{skipped}{stopped}{places}infeed: 1 x\ndiversions: 0\n",
+    }
+  })
+}
+
+test "a resumed run says that it's already complete, unless a stacked carton is lifted"
+    with scenarios {
+  with_plan(scene: () => {
+    expect report_of("", x_and_y, 0).starts_with("{new_run}{complete}")
+    expect report_of(each("", "--more"), "", 0).starts_with("{already_complete}{complete}")
+    expect report_of("--lift 2", "", 1).starts_with("{resumed_with(2, 1)}{short}")
+  })
+}
+
+test "a run with nothing to stack is new the first time" with scenarios {
+  with_plan(plan_text().replace(`[["x", "y"]]`, "[]"), () => {
+    for opening in [new_run, already_complete] {
+      result = run_command("plan --state run")
+      expect result.exit_code == 0 and result.stdout == ""
+      expect result.stderr.starts_with("{opening}{complete}")
+    }
+  })
+}
+
+test "full pallets aren't already complete while a disagreement is left" with scenarios {
+  with_plan(plan_text(layer: `"x"`), () => {
+    var session = picking()
+    expect session.say("carton 0 x\ndone 2\n") == "seen 1\n" and session.has_ended(3, contradicted)
+    expect report_of("", "", 3).starts_with("{resumed_with(1, 1)}{contradicted}")
+    expect report_of("--more", "", 0).starts_with("{already_complete}{complete}")
+  })
+}
+
 test "a lift is saved before anything is sent or reported, whatever fails" with scenarios {
   with_plan(scene: () => {
     before = report_of("", x_and_y, 0)
