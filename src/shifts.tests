@@ -2,7 +2,8 @@
 import json
 import random
 import server/scenarios {
-  DiskFault, HostProcess, power_loss, run_command, set_disk_fault, start_command, wait,
+  DiskFault, HostProcess, power_loss, read_file_bytes, run_command, set_disk_fault, start_command,
+  wait,
 }
 import ./main as program
 import ./plant { Plant, Setup }
@@ -287,12 +288,25 @@ test "one carton that comes early costs at most one diversion" (seed: u64) with 
 }
 
 // A batch that's worked by one run after another, on the same equipment and the same state file.
-type Relay { floor: Plant, process: HostProcess, heard: Size = 0 }
+type Relay { floor: Plant, process: HostProcess, heard: Size = 0, is_resumed: Bool = false }
 
 const with_state = "plan --timeout 500ms --attempts {attempts} --state run"
 
 fn Relay.new(setup: Setup, seed: u64) -> Relay {
   Relay { floor: Plant(setup, seed), process: start_command(with_state) }
+}
+
+fn Relay.start_again(edit self) {
+  @is_resumed = read_file_bytes("run") is not none
+  @process = start_command(with_state)
+  @heard = 0
+}
+
+// A run that isn't refused says how it starts before it logs or sends anything else.
+fn Relay.check_opening(self) {
+  log = @process.stderr()
+  if @process.exit_code() == 2 or (log == "" and @process.stdout() == "") { return }
+  expect log.starts_with(if @is_resumed { "resumed run: " } else { "new run: " })
 }
 
 fn Relay.is_over(self) -> Bool { @process.exit_code() is some(0 | 1) }
@@ -305,14 +319,14 @@ fn Relay.advance(edit self) {
   wait(plant.tick)
   output = @process.stdout()
   for line in output[replace(edit @heard, output.size)..].lines() { @floor.hear(line) }
+  @check_opening()
 
   if has_ended and not @is_over() {
     // Only a disk that fails is a reason to refuse a start.
     log = @process.stderr()
     is_disk_at_fault = log.contains("can't be written: ") or log.contains(`the plan: "plan": `)
     expect @process.exit_code() != 2 or is_disk_at_fault
-    @process = start_command(with_state)
-    @heard = 0
+    @start_again()
   }
 }
 
@@ -329,8 +343,10 @@ fn Relay.finish(edit self, setup: Setup) -> Text {
   power_loss()
   again = run_command(with_state)
   expect again.exit_code == 0 and again.stdout == ""
-  check_report(setup, @floor, again.stderr)
-  again.stderr
+  (opening, some(report)) = again.stderr.cut('\n') else panic("it has a report")
+  expect opening == "resumed run: already complete, so nothing is moved"
+  check_report(setup, @floor, report)
+  report
 }
 
 // With a slow disk, runs often end in the middle of a save.
@@ -370,10 +386,15 @@ fn Relay.try_to_lift(edit self, cartons: [Int]) {
   if @process.exit_code() is some(0 | 4) { expect is_refused == @floor.would_leave_gap(cartons) }
   if not is_refused {
     @floor.lift_and_replace(cartons, unconfirmed_commands(result.stderr))
+
+    // It was given no input, so its report lists just the cartons that it began with.
+    (opening, some(report)) = result.stderr.cut('\n') else panic("it has a report")
+    stacked = report.lines().filter(line => line.starts_with("pallet ")).join("\n")
+    scanned = cartons_in(report) + @floor.lifted.size
+    expect opening == "resumed run: {scanned} scanned, {cartons_in(stacked)} stacked"
   }
 
-  @process = start_command(with_state)
-  @heard = 0
+  @start_again()
 }
 
 test "a batch is stacked in order, whichever stacked cartons the operator tries to replace" (
