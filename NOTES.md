@@ -85,6 +85,8 @@
   layer needs a carton. Unknown fields are refused.
 - A resumed run that's already complete reads nothing and sends nothing. It still takes `--lift` and
   `--more`, and after a lift from a pallet it's unfinished, and carries on like any other.
+- A resumed run with full pallets isn't already complete while a move is underway or a disagreement
+  is left, so it opens with its counts. A run without `--state` has no opening line.
 - `--timeout` and `--attempts` aren't saved. A timeout counts from when the command is sent, however
   long it took to save.
 - If a stop, a contradiction or the end of input comes while a new move is being saved, that move

@@ -59,6 +59,15 @@ cut. So leave the line and the pallets as they are, put the trouble right, and r
     tmp/main plan.json --state batch-17                     # ends jammed
     tmp/main plan.json --state batch-17 --lift 2 --lift 4   # once you've taken those two off
 
+Unless the start is refused, standard error begins with one of these lines. If it's not the one that
+you expect, stop the run: FILE may have been moved, or be another batch's.
+
+    new run: the line and the pallets are taken to be empty
+    resumed run: 5 scanned, 2 stacked
+    resumed run: already complete, so nothing is moved
+
+`scanned` counts every carton, even a lifted one, and `stacked` those on both pallets after any lifts.
+
 Every carton's place, the batch's size, the disagreements and the count of diversions carry over. A
 stop or a lost link doesn't. A move that was underway counts as sent once, so it's only repeated
 after a timeout, and cartons on the loop get their whole travel time again.

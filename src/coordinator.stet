@@ -543,6 +543,13 @@ pub fn Coordinator.outcome(self, now: MonotonicTime) -> Outcome? {
   if @decide(now) is :end(ending) { :ended(ending) } else { none }
 }
 
+pub fn Coordinator.is_complete(self, now: MonotonicTime) -> Bool {
+  claim result
+    == (is_stacked(@jobs.line) and @jobs.underway.is_empty() and @disagreements.is_empty())
+
+  @outcome(now) == :ended(:complete)
+}
+
 // A run never hangs. Once all that can start has started, it's over or has a time to wake up at,
 // unless it's only waiting for the scanner.
 pub proof fn never_hangs(run: Coordinator, now: MonotonicTime) {

@@ -58,7 +58,7 @@ pub fn run(
   claim never uses Link.write except [Link.send_due]
 
   // It doesn't listen, since the scanner may have gone on to another batch.
-  if history.is_resumed and start.outcome(Clock.monotonic()) == :ended(:complete) {
+  if history.is_resumed and start.is_complete(Clock.monotonic()) {
     return (start, :ended(:complete), false)
   }
 

@@ -43,6 +43,10 @@ fn main() -> u8 {
       return io.report(2, "palletizer: can't start: {e}")
     }
 
+    if options.state is not none {
+      io.print_error(report.opening(start, history.is_resumed, Clock.monotonic()))
+    }
+
     (run, outcome, is_unsaved) = link.run(chosen, start, history, patience.timeout, signals)
     io.print_error(report.account(chosen, run, outcome, is_unsaved))
     report.exit_code(outcome, is_unsaved)

@@ -1,9 +1,22 @@
-// The operator's account of a finished run: how it ended, and where every carton is.
+// The operator's account of a run: how it starts, how it ended, and where every carton is.
 import ./coordinator { Coordinator, Disagreement, Outcome }
 import ./jobs { Jobs }
 import ./line { Carton }
 import ./messages
 import ./plan { Plan, Robot }
+
+// The first line of a run with a state file, which shows if that's not the file that was meant.
+pub fn opening(run: Coordinator, is_resumed: Bool, now: MonotonicTime) -> Text {
+  if not is_resumed {
+    return "new run: the line and the pallets are taken to be empty"
+  }
+
+  if run.is_complete(now) { return "resumed run: already complete, so nothing is moved" }
+
+  line = run.jobs.line
+  stacked = line.pallet_a.cartons.size + line.pallet_b.cartons.size
+  "resumed run: {line.scanned.size} scanned, {stacked} stacked"
+}
 
 table headline(outcome: Outcome) -> Str {
   :ended(:complete)      => "complete: both pallets are stacked"

@@ -43,8 +43,19 @@ fn Session.kill(self) {
   expect @process.wait_for_exit(1s) is not none
 }
 
+fn after_opening(stderr: Str) -> Text { copy (stderr.cut('\n').1 else panic("it has started")) }
+
+fn Session.log(self) -> Text { after_opening(@process.stderr()) }
+
 fn Session.has_ended(self, code: Int, text: Str) -> Bool {
   @process.wait_for_exit(1s) == code and @process.stderr().contains(text)
+}
+
+const new_run = "new run: the line and the pallets are taken to be empty\n"
+const already_complete = "resumed run: already complete, so nothing is moved\n"
+
+fn resumed_with(scanned: Int, stacked: Int) -> Text {
+  "resumed run: {scanned} scanned, {stacked} stacked\n"
 }
 
 const pick_x = "pick 2 carton 1 lane 1 robot a layer 1 slot 1\n"
@@ -99,7 +110,7 @@ test "a complete run just reports that again, whatever the scanner says" with sc
     var session = picking()
     session.finish()
     expect run_command("plan --state run", input: "carton 1 z\ncarton 3 z\n")
-      == CommandResult { stderr: session.process.stderr() }
+      == CommandResult { stderr: already_complete + session.log() }
   })
 }
 
@@ -160,7 +171,7 @@ test "after a save fails, only the moves that were saved are seen through" with 
     var session = picking()
     set_disk_fault(each(DiskFault.full, :error, :error_after(1)))
     expect session.say("carton 2 y\n") == ""
-    expect session.process.stderr().starts_with("can't save the run: ")
+    expect session.log().starts_with("can't save the run: ")
     expect session.output_after(10s) == pick_x
     expect session.say("done 2\n") == "" and session.has_ended(3, """
       \n{unsaved}pallet a (needs y): 1 x
@@ -193,7 +204,7 @@ test "a report that isn't saved says so, however the run ends" with scenarios {
     session.process.type_text(input)
     if each(true, false) { session.process.close_input() }
     expect session.process.wait_for_exit(1m) == 3
-    expect session.process.stderr().cut('\n').1 is some(report)
+    expect session.log().cut('\n').1 is some(report)
       and report.starts_with("{headline}{unsaved}pallet a ")
   })
 }
@@ -369,7 +380,7 @@ test "a jam is cleared by lifting cartons" with scenarios {
 
     session = Session("--lift 2 --lift 1")
     session.work_through("")
-    expect session.process.exit_code() == 0 and session.process.stderr() == """
+    expect session.process.exit_code() == 0 and session.log() == """
       complete: both pallets are stacked
       pallet a (complete): 4 x
       pallet b (complete): empty
@@ -388,7 +399,8 @@ test "a jam is cleared by lifting cartons" with scenarios {
 test "a batch is short if its only needed carton was lifted" with scenarios {
   with_plan(scene: () => {
     expect run_command("plan --state run", input: "carton 1 x\nend 1\nstop\n").exit_code == 4
-    expect run_command("plan --state run --lift 1").stderr.starts_with("short: ")
+    expect run_command("plan --state run --lift 1").stderr
+      .starts_with("{resumed_with(1, 0)}short: ")
   })
 }
 
@@ -523,7 +535,7 @@ test "adding cartons settles every disagreement but one about a product" with sc
     input = "carton 1 x\nend 1\ncarton 2 y\ncarton 1 z\ncarton 0 x\nend 2\n"
     expect run_command("plan --state run", input: input).exit_code == 3
     expect run_command("plan --state run --more").stderr
-      .starts_with("{contradicted}  carton 1 was x, then z\npallet a")
+      .starts_with("{resumed_with(1, 0)}{contradicted}  carton 1 was x, then z\npallet a")
   })
 }
 
@@ -562,13 +574,25 @@ test "one record is carried through stops, contradictions, amendments and refusa
     write_file("other", three_carton_plan.replace(`"tea", "eggs"`, `"tea"], ["eggs"`))
     stopped = "stopped: every move that was underway has finished\n"
     input = "carton 1 tea\ncarton 2 soap\ncarton 3 cola\nend 4\nstop\n"
-    expect_report("plan --state run", input, 4, stopped, "1 tea, 2 soap, 3 cola\nunscanned: 1")
+    expect_report(
+      "plan --state run",
+      input,
+      4,
+      new_run + stopped,
+      "1 tea, 2 soap, 3 cola\nunscanned: 1",
+    )
 
     both = "{contradicted}  carton 2 was soap, then bleach\n  batch size was 4, then 5\n"
     doubted = "1 tea, 2 soap (doubtful), 3 cola"
     clash = "carton 4 eggs\ncarton 2 bleach\nend 5\n"
-    expect_report("plan --state run", clash, 3, both, "{doubted}, 4 eggs")
-    expect_report("plan --state run --lift 4", "", 3, both, "{doubted}\nlifted: 4 eggs")
+    expect_report("plan --state run", clash, 3, resumed_with(3, 0) + both, "{doubted}, 4 eggs")
+    expect_report(
+      "plan --state run --lift 4",
+      "",
+      3,
+      resumed_with(4, 0) + both,
+      "{doubted}\nlifted: 4 eggs",
+    )
     expect_refusal(
       "plan --state run --lift 1 --lift 9",
       "carton 9 can't be lifted: it hasn't been scanned",
@@ -576,21 +600,32 @@ test "one record is carried through stops, contradictions, amendments and refusa
 
     left = "1 tea, 3 cola, 5 eggs\nlifted: 2 soap, 4 eggs\nunscanned: 1"
     added = "carton 2 bleach\ncarton 5 eggs\nend 6\nstop\n"
-    expect_report("packed --state run --lift 4 --lift 2 --more", added, 4, stopped, left)
+    expect_report(
+      "packed --state run --lift 4 --lift 2 --more",
+      added,
+      4,
+      resumed_with(4, 0) + stopped,
+      left,
+    )
     expect_refusal("other --state run --lift 3", "the plan differs from the saved run's")
     expect_refusal("plan --state other", "the file given to --state isn't a state file")
 
     disconnected = "disconnected: the link to the equipment was lost\n"
-    expect_report("plan --state run", "", 3, disconnected, left)
+    expect_report("plan --state run", "", 3, resumed_with(5, 0) + disconnected, left)
   })
 }
 
-// Works a run to its end, and returns its report.
-fn report_of(options: Str, scans: Str, code: Int) -> Text {
+// Works a run to its end, and returns all that it logged.
+fn stderr_of(options: Str, scans: Str, code: Int) -> Text {
   var session = Session(options)
   session.work_through(scans)
   expect session.process.wait_for_exit(1s) == code
   session.process.stderr()
+}
+
+// The same, without the opening line.
+fn report_of(options: Str, scans: Str, code: Int) -> Text {
+  after_opening(stderr_of(options, scans, code))
 }
 
 const x_and_y = "carton 1 x\ncarton 2 y\nend 2\n"
@@ -616,7 +651,7 @@ test "a stacked carton is lifted, and replaced in its slot by a new move" with s
     _ = report_of("", x_and_y, 0)
     var session = Session("--lift 2")
     expect session.output_after(1s) == "" and session.process.exit_code() == 1
-    expect session.process.stderr() == cleared(short, "(needs y): 1 x", lifted: "2 y")
+    expect session.log() == cleared(short, "(needs y): 1 x", lifted: "2 y")
 
     // The first pick's confirmation isn't taken for its replacement's.
     session = Session("--more")
@@ -625,7 +660,8 @@ test "a stacked carton is lifted, and replaced in its slot by a new move" with s
     expect session.say("done 4\n") == "" and session.process.exit_code() is none
     report = cleared(complete, "(complete): 1 x, 3 y", lifted: "2 y")
     expect session.say("done 6\n") == "" and session.has_ended(0, report)
-    expect run_command("plan --state run --lift 2") == CommandResult { stderr: report }
+    expect run_command("plan --state run --lift 2")
+      == CommandResult { stderr: already_complete + report }
   })
 }
 
@@ -638,7 +674,7 @@ test "a refused start leaves a stacked carton on its pallet" with scenarios {
       "carton 9 can't be lifted: it hasn't been scanned",
     )
 
-    expect run_command("plan --state run") == CommandResult { stderr: report }
+    expect run_command("plan --state run") == CommandResult { stderr: already_complete + report }
     expect not report.contains("lifted")
   })
 }
@@ -727,28 +763,24 @@ test "a lift off the infeed is answered as before" with scenarios {
     expect run_command("plan --state run", input: "carton 1 tea\ncarton 2 eggs\nend 2\nstop\n")
       == CommandResult {
         exit_code: 4,
-        stderr: "{stopped}{places}infeed: 1 tea, 2 eggs\ndiversions: 0\n",
+        stderr: "{new_run}{stopped}{places}infeed: 1 tea, 2 eggs\ndiversions: 0\n",
       }
 
+    resumed = resumed_with(2, 0)
     lifted = "lifted: 1 tea\ndiversions: 0\n"
     expect run_command("plan --state run --lift 1")
-      == CommandResult { exit_code: 1, stderr: "{short}{places}infeed: 2 eggs\n{lifted}" }
+      == CommandResult { exit_code: 1, stderr: "{resumed}{short}{places}infeed: 2 eggs\n{lifted}" }
     expect_refusal(
       "plan --state run --lift 2 --lift 0 --more",
       "carton 0 can't be lifted: it hasn't been scanned",
     )
 
     added = "carton 1 soap\ncarton 3 tea\nend 3\nstop\n"
-    expect run_command("plan --state run --lift 1 --more", input: added)
-      == CommandResult { exit_code: 4, stderr: "{stopped}{places}infeed: 2 eggs, 3 tea\n{lifted}" }
+    expect run_command("plan --state run --lift 1 --more", input: added) == CommandResult {
+      exit_code: 4,
+      stderr: "{resumed}{stopped}{places}infeed: 2 eggs, 3 tea\n{lifted}",
+    }
   })
-}
-
-const new_run = "new run: the line and the pallets are taken to be empty\n"
-const already_complete = "resumed run: already complete, so nothing is moved\n"
-
-fn resumed_with(scanned: Int, stacked: Int) -> Text {
-  "resumed run: {scanned} scanned, {stacked} stacked\n"
 }
 
 test "a start says whether it's new or resumed, and counts lifted cartons as scanned"
@@ -788,9 +820,9 @@ test "a start says whether it's new or resumed, and counts lifted cartons as sca
 test "a resumed run says that it's already complete, unless a stacked carton is lifted"
     with scenarios {
   with_plan(scene: () => {
-    expect report_of("", x_and_y, 0).starts_with("{new_run}{complete}")
-    expect report_of(each("", "--more"), "", 0).starts_with("{already_complete}{complete}")
-    expect report_of("--lift 2", "", 1).starts_with("{resumed_with(2, 1)}{short}")
+    expect stderr_of("", x_and_y, 0).starts_with("{new_run}{complete}")
+    expect stderr_of("", "", 0).starts_with("{already_complete}{complete}")
+    expect stderr_of("--lift 2", "", 1).starts_with("{resumed_with(2, 1)}{short}")
   })
 }
 
@@ -808,8 +840,8 @@ test "full pallets aren't already complete while a disagreement is left" with sc
   with_plan(plan_text(layer: `"x"`), () => {
     var session = picking()
     expect session.say("carton 0 x\ndone 2\n") == "seen 1\n" and session.has_ended(3, contradicted)
-    expect report_of("", "", 3).starts_with("{resumed_with(1, 1)}{contradicted}")
-    expect report_of("--more", "", 0).starts_with("{already_complete}{complete}")
+    expect stderr_of("", "", 3).starts_with("{resumed_with(1, 1)}{contradicted}")
+    expect stderr_of("--more", "", 0).starts_with("{already_complete}{complete}")
   })
 }
 
@@ -828,7 +860,9 @@ test "a lift is saved before anything is sent or reported, whatever fails" with 
     if after.contains("pallet a (needs y): 1 x\n") {
       expect after.contains("lifted: 2 y\n")
     } else {
-      expect after == before and process.stdout() == "" and not process.stderr().contains("lifted")
+      expect after == already_complete + before
+        and process.stdout() == ""
+        and not process.stderr().contains("lifted")
     }
   })
 }

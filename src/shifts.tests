@@ -306,6 +306,7 @@ fn Relay.start_again(edit self) {
 fn Relay.check_opening(self) {
   log = @process.stderr()
   if @process.exit_code() == 2 or (log == "" and @process.stdout() == "") { return }
+  if Stderr.write returned :failed(_) { return }  // A simulation may have lost that line.
   expect log.starts_with(if @is_resumed { "resumed run: " } else { "new run: " })
 }
 
