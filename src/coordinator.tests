@@ -131,6 +131,35 @@ test "sharing doesn't look ahead, so a batch in stacking order can still jam" {
   expect run.stacked_by(:a) == [1] and run.outcome() == :ended(:jammed)
 }
 
+// Passes on these lines, and then confirms each move once it has had its time, until no more start.
+fn Run.work_at_pace(edit self, lines: [Str], pick_time: Int, conveyor_time: Int) {
+  var sent = @hear(lines), working = List<(Int, Text)>(), time = 0
+  loop {
+    for command in sent {
+      ends = time + if command.starts_with("pick") { pick_time } else { conveyor_time }
+      working.push((ends, "done {command.words().list()[1]}"))
+    }
+
+    (ends, confirmation) = working.remove(working.find_min_by(work => work.0) else return)
+    time = ends
+    sent = @hear([confirmation])
+  }
+}
+
+test "a batch in order isn't diverted because a later carton of a product is in a lower lane" {
+  var run = Run(plan_of([4, 4], 4, "xxxxyzy", ""))
+  run.work_at_pace(
+    [
+      "carton 1 x", "carton 2 x", "carton 3 x", "carton 4 x", "carton 5 y", "carton 6 z",
+      "carton 7 y", "end 7",
+    ],
+    pick_time: 7,
+    conveyor_time: 2,
+  )
+  expect run.stacked_by(:a) == [1, 2, 3, 4, 5, 6, 7]
+  expect run.outcome() == :ended(:complete) and run.coordinator.diversions == 0
+}
+
 test "the scanner's reports count once each, and only in order" {
   var run = Run(plan_of([3], 1, "z", ""))
   _ = run.hear(["carton 1 x", "carton 3 z", "carton 1 x", "end 3"])
