@@ -14,6 +14,7 @@ pub data Setup {
   scanner_reach: Int,  // how many cartons on the infeed the scanner can see
   loss_percent: Int,
   knows_batch_size: Bool = false,  // before the scanner has seen the last carton
+  pick_slowdown: Int = 1,          // how many times as long a pick takes as a conveyor move
 }
 
 data Work { number: Int, device: Text, words: List<Text>, ends: Int }
@@ -89,7 +90,8 @@ pub fn Plant.hear(edit self, line: Str) {
   if words[0] == "divert" and @diversion_before_lift != line { expect @is_at_standstill() }
 
   @check(words)
-  @working.push(Work { number: job, device, words, ends: @now + 1 + @rng.below(8) })
+  ticks = (1 + @rng.below(8)) * if words[0] == "pick" { @setup.pick_slowdown } else { 1 }
+  @working.push(Work { number: job, device, words, ends: @now + ticks })
 }
 
 // The layer, slot and product that a robot has to stack next.

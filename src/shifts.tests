@@ -287,6 +287,23 @@ test "one carton that comes early costs at most one diversion" (seed: u64) with 
   expect shift.outcome == "complete" and shift.diversions <= 1
 }
 
+test "a batch in one pallet's exact order is never diverted, whatever the timing" (seed: u64)
+    with scenarios {
+  var rng = random.new(seed), pallets: List<List<List<Text>>> = [[], []]
+  batch = List.filled_by(1 + rng.below(30), _ => "p{rng.below(3)}")
+  pallets[rng.below(2)].push(batch)
+  lane_capacities = List.filled_by(1 + rng.below(4), _ => 1 + rng.below(6))
+  setup = Setup {
+    ..random_setup(edit rng),
+    lane_capacities,
+    pallets,
+    batch,
+    pick_slowdown: 1 + rng.below(4),
+  }
+
+  expect run_shift(setup, seed) == Shift { outcome: "complete", diversions: 0 }
+}
+
 // A batch that's worked by one run after another, on the same equipment and the same state file.
 type Relay { floor: Plant, process: HostProcess, heard: Size = 0, is_resumed: Bool = false }
 
