@@ -28,6 +28,8 @@
 11. A refused start sends nothing, and leaves the state file as it was.
 12. A lift is saved before anything else happens, so a kill never brings the carton back onto its
     pallet or the line.
+13. With one pallet to stack, a batch that arrives in its exact order is never diverted, whatever
+    the timing.
 
 ## Other rules
 - A run starts with empty lanes, loop and pallets, unless it resumes from a state file.
@@ -35,7 +37,8 @@
 - A needed carton is one whose product either robot stacks next. It's freed when it's at the front
   of a lane. Either robot can reach every lane.
 - When both robots are free, the one with more cartons left to stack chooses first, or robot a if
-  they're level. Each takes from the lowest lane it can, and a free robot never waits for a busy one.
+  they're level. Each takes the lowest-numbered carton that it can, whatever the lane, and a free
+  robot never waits for a busy one.
 - Among equally cheap diversions, a carton in a lane wins, then one on the loop, then one on the
   infeed, and then the lowest lane.
 - While a robot works, a carton is let into a lane only if a pallet still wants its product and

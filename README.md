@@ -228,9 +228,12 @@ These hold at the moment when a move is chosen. Once it's underway, it's seen th
 changes what's needed. So after a lift, it may divert a needed carton, or give the last free place to
 one that's no longer needed.
 
-- A pick that can start comes before any other move, and is from the lowest lane. If both robots can
-  pick, the one with more cartons left to stack chooses first, or robot a if they're level. So when
-  both are free and need the same carton, that one gets it.
+- A pick that can start comes before any other move, and is of the lowest-numbered carton that its
+  robot can take. If both robots can pick, the one with more cartons left to stack chooses first, or
+  robot a if they're level. So when both are free and need the same carton, that one gets it.
+- With one pallet to stack and nothing lifted, a batch that arrives in its exact order is never
+  diverted, whenever its cartons are scanned and its moves finish. That's proved of a new line, and
+  of each scan, choice and finished move after it. Whole runs of such batches are only tested.
 - A carton is diverted only when nothing is moving and no lane has a needed carton in front.
 - If any sequence of conveyor moves would free a scanned carton that's needed, the coordinator
   follows a route that diverts no more than that sequence. With no such route, it diverts only if

@@ -95,14 +95,14 @@ pub fn decide(jobs: Jobs, conditions: Conditions) -> Decision {
     conditions.are_more_coming or result is :end(_)
   }
 
-  // A pick that can start comes before any other move, and is from the lowest lane. The robot with
-  // more left to stack goes first, or robot a if they're level.
+  // A pick that can start comes before any other move, and is of the carton with the lowest number.
+  // The robot with more left to stack goes first, or robot a if they're level.
   claim every pick: Move {
     if pick.action is :pick(robot, _) and jobs.can_start(pick) {
       result is :start(move)
         and move.action is :pick(chosen, _)
         and if chosen == robot {
-          move.lane <= pick.lane
+          move.carton.number <= pick.carton.number
         } else {
           goes_before(jobs.line, chosen, robot)
         }
@@ -124,7 +124,18 @@ pub fn decide(jobs: Jobs, conditions: Conditions) -> Decision {
     conditions.is_loop_carton_back
   }
 
-  if next_pick(jobs) is some(pick) { return :start(pick) }
+  if next_pick(jobs) is some(pick) {
+    // The other robot could have been sent for the same carton, if it's free and needs it.
+    prove every other: Robot {
+      pallet = jobs.line.pallet(other)
+      if not jobs.is_busy(:robot(other)) and pallet.needed() == pick.carton.product {
+        jobs.can_start(Move { ..pick, action: :pick(other, pallet.cartons.size) })
+      }
+    }
+
+    return :start(pick)
+  }
+
   if jobs.is_busy(:conveyor) { return :wait }
   if jobs.underway.is_empty() { return when_idle(jobs.line, conditions) }
 
@@ -145,6 +156,7 @@ fn next_pick(jobs: Jobs) -> Move? {
   }
 }
 
+// Taking a later carton of the same product would leave the earlier one in the way.
 fn pick_for(jobs: Jobs, robot: Robot) -> Move? {
   claim if result is some(move) {
     move.action is :pick(chosen, _) and chosen == robot and jobs.can_start(move)
@@ -152,7 +164,7 @@ fn pick_for(jobs: Jobs, robot: Robot) -> Move? {
 
   claim every pick: Move {
     if pick.action is :pick(other, _) and other == robot and jobs.can_start(pick) {
-      result is some(move) and move.lane <= pick.lane
+      result is some(move) and move.carton.number <= pick.carton.number
     }
   }
 
@@ -163,13 +175,15 @@ fn pick_for(jobs: Jobs, robot: Robot) -> Move? {
   }
 
   position = jobs.line.pallet(robot).cartons.size
+  var best: Move? = none
   for lane, queue in jobs.line.lanes {
     carton = queue.cartons.first() else continue
+    if best is some(so_far) and so_far.carton.number <= carton.number { continue }
     move = Move { action: :pick(robot, position), carton, lane }
-    if jobs.can_start(move) { return move }
+    if jobs.can_start(move) { best = move }
   }
 
-  none
+  best
 }
 
 // Lets a carton in before it's needed, if that buries nothing. The last free place is never given

@@ -49,9 +49,15 @@ test "a free robot doesn't wait for a busy one that has more left" {
   expect start_all(edit jobs) == [(:pick(:b, 0), 1)]
 }
 
-test "a robot takes from the lowest lane that the other hasn't been sent to" {
-  var jobs = Jobs(line_of(plan_of([1, 1, 1, 1], 2, "x", "x"), ["y", "x", "x", "x"]))
+test "a robot takes the lowest-numbered carton that the other hasn't been sent for, in any lane" {
+  plan = plan_of([1, 1, 1, 1], 2, "x", "x")
+  var jobs = Jobs(line_of(plan, ["y", "x", "x", "x"]))
   expect start_all(edit jobs) == [(:pick(:a, 0), 1), (:pick(:b, 0), 2)]
+
+  var line = line_of(plan, infeed: "yxxx")
+  for lane in [1, 3, 2, 0] { make(edit line, :feed(:infeed), lane) }
+  jobs = Jobs(line)
+  expect start_all(edit jobs) == [(:pick(:a, 0), 3), (:pick(:b, 0), 2)]
 }
 
 test "nothing is diverted until neither robot can proceed" {
