@@ -1,14 +1,11 @@
 # Notes
 
 ## Open questions
-- May a robot fill a gap under or between cartons that it stacked later? The ticket lets me lift any
-  stacked carton, and has its replacement put in the same layer and slot. But that would stack it
-  after cartons that I listed after it, perhaps under a finished layer, and rule 1 forbids that. So
-  for now a carton only comes off a pallet together with all those stacked after it, and not while a
-  pick for that pallet is underway. Any other lift from a pallet is refused.
+None.
 
 ## Rules that must always hold
-1. Each pallet gets exactly the products that I listed, in my order.
+1. Each pallet gets exactly the products that I listed, in my order. So a robot never fills a gap
+   under or between cartons, and a lift that would leave one is refused.
 2. No lane, and not the loop, ever holds more cartons than it has room for.
 3. Every scanned carton is in exactly one place or lifted, and a lifted carton is never moved. The
    two robots are never sent for the same one.
@@ -66,7 +63,8 @@
   given up.
 - A message has no length limit, so input with no line endings fills the memory.
 - A line that can't be read is logged and skipped. A `done` for a move that isn't underway is
-  ignored, and so is a carton report that skips a number.
+  ignored, and so is a carton report that skips a number. None of these counts as a report that
+  was heard.
 - A scanner that changes a carton's product or the batch's size, or reports a carton outside the
   batch, winds the run down as at a stop. The record keeps what was said first, and a pick that's
   underway is still repeated after its carton's product changes.

@@ -90,7 +90,7 @@ Two options say what you've done in between. Both are saved at once, so you need
 | `short` | Add the products that the pallets need, and resume with `--more` |
 | `contradicted` | Take off each `(doubtful)` carton, and resume with `--lift` for it. For any other disagreement, or to add a replacement, give `--more`. No new move starts while a disagreement is left. For one that's on a pallet, see [below](#replacing-a-stacked-carton) |
 | `unconfirmed` | Mend the device, and resume. Each move that's listed is repeated, as `--attempts` allows. If you make one by hand, see that the equipment won't make it too, and have `done N` sent to the resumed run |
-| `unsaved` | Mend what the log names, such as a full disk, and resume. That report may be ahead of FILE, and the equipment's repeats make up the difference |
+| `unsaved` | Mend what the log names, such as a full disk, and resume. That report may be ahead of FILE, and the equipment's repeats make up the difference, but a correction [may come too late](#limits) |
 
 A carton in a move that's underway can't be lifted. After a kill, a power cut or `unsaved`, you
 can't tell which those are, so resume and stop the run before you take any off.
@@ -172,6 +172,15 @@ To the equipment, a resumed run is the same run. So across a restart:
 
 Equipment that can't recognize a repeat has to be run with `--attempts 1`. A resumed run then only
 waits for the `done` of each move that was underway, so that has to be sent again.
+
+## Limits
+
+- **A correction that crosses a `seen` on its way may not be repeated.** A `seen` only answers for
+  the reports that had been read when it was sent, and not for one that was still waiting. If the run
+  ends before it has saved that one, as by a kill or a failed save, a resumed run won't know of it.
+- **After `unsaved`, a resumed run may finish without hearing a correction again.** So act on the
+  earlier report's `(doubtful)` marks yourself.
+- **A bare carriage return doesn't end a line.** The equipment has to end each with LF or CR LF.
 
 ## What's proved
 
@@ -262,9 +271,10 @@ that the line reader, which is given no limit, never finds a line too long.
 - Reading the plan and the options, splitting input into lines, and the text of each message.
 - That signals and waiting input are noticed, that the loop sleeps for the right time, and that a
   carton gets its travel time before it's recalled.
-- The log, the final report and the exit code. Random batches are stopped, cut off or left with a
-  silent device at any moment, and the report is compared with where the cartons really are. Its
-  disagreements and `(doubtful)` marks are compared with a model, on random scanner reports.
+- The log, the opening line, the final report and the exit code. Random batches are stopped, cut off
+  or left with a silent device at any moment, and the report is compared with where the cartons
+  really are. Its disagreements and `(doubtful)` marks are compared with a model, on random scanner
+  reports.
 - That a run gets to its end. Random batches run against simulated equipment that loses, delays and
   repeats messages, and 10,000 cartons run over real pipes.
 - That resuming loses no acknowledged carton, makes no move twice and gives no move's number to
@@ -279,7 +289,7 @@ that the line reader, which is given no limit, never finds a line too long.
   its pallet, and that the other cartons on the line keep their places and their order after a lift.
 - That a run goes on to replace the cartons that were lifted off its pallets. Random batches are
   stopped or killed, and have random stacked cartons lifted.
-- That a state file from before cartons could be lifted off a pallet still resumes.
+- That a state file from an earlier version still resumes.
 - That both robots and the conveyor work at once.
 - The choice of lanes, which cartons are let in while a robot works, ties between diversions, and
   which lane is cleared when no needed carton has been scanned yet.

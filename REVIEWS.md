@@ -1,5 +1,8 @@
 # Reviews
 
+Each review describes the commit that it names. Both bugs have since been fixed, and README.md and
+NOTES.md say what holds today.
+
 ## 2027-01-06, of 1e30121
 
 ### Bug: `seen all` acknowledges a carton that wasn't recorded, and the resumed run has lost it
