@@ -281,8 +281,8 @@ that the line reader, which is given no limit, never finds a line too long.
   another. Random batches are killed, stopped, and cut off from their power or their disk at any
   moment, and the last report is compared with where the cartons really are. The built program is
   also killed again and again. A disk has to keep what it has synced, and write a sector whole.
-- That a `seen` never ends the repeats of a report that a kill or a failed save then loses. Random
-  reports come during a save, and random cartons and ends come between resumes.
+- That whatever a `seen` covers, of the reports read before it was sent, outlasts a kill or a failed
+  save. Random reports come during a save, and random cartons and ends come between resumes.
 - That each save is all or nothing, that damage is noticed, that one run at a time has the state
   file, and that a refused start sends nothing and leaves the file as it was.
 - That `--lift` and `--more` needn't be given again, so that a kill never brings a carton back onto
