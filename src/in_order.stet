@@ -5,7 +5,6 @@ import ./dispatch { Conditions, decide }
 import ./jobs { Jobs }
 import ./line { Carton, Line, Move, is_made, is_scanned }
 import ./plan { Plan, Product, Robot, listed_products }
-import ./routes { has_needed_in_front }
 
 // Only this robot has anything to stack, and the cartons scanned so far are in its order. Spare
 // ones may follow.
@@ -62,14 +61,8 @@ pub proof fn a_scan_keeps_it_flowing(before: Line, product: Product, after: Line
   require is_flowing(before) and is_scanned(before, product, after)
   claim is_flowing(after)
 
-  prove every carton in before.infeed { carton.number <= before.scanned.size } by {
-    line.is_as_scanned(before, carton)
-  }
-
   prove every lane in before.lanes {
     every carton in lane.cartons { carton.number <= before.scanned.size }
-  } by {
-    line.is_as_scanned(before, carton)
   }
 }
 
@@ -88,7 +81,6 @@ pub proof fn only_straight_moves_start(jobs: Jobs, conditions: Conditions, robot
     position = jobs.line.pallet(robot).cartons.size
     carton = jobs.line.scanned[position]
     if jobs.line.lanes.find_where(lane => lane.cartons.first() == carton) is some(lane) {
-      prove has_needed_in_front(jobs.line, lane)
       prove if move.action is :pick(_, _) {
         jobs.can_start(Move { action: :pick(robot, position), carton, lane })
       }
@@ -105,16 +97,16 @@ proof fn the_next_carton_is_in_front(line: Line, robot: Robot, occupied: Size) {
   claim position < line.lanes[occupied].cartons[0].number <= line.scanned.size
   claim any lane in line.lanes { lane.cartons.first() == line.scanned[position] }
 
-  is_unstacked(line, robot, occupied)
+  a_front_carton_is_still_to_stack(line, robot, occupied)
   next = line.scanned[position]
   prove not line.infeed.has(next)
   prove line.lanes.any(lane => lane.cartons.has(next))
   if line.lanes.find_where(lane => lane.cartons.has(next)) is some(lane) {
-    is_unstacked(line, robot, lane)
+    a_front_carton_is_still_to_stack(line, robot, lane)
   }
 }
 
-proof fn is_unstacked(whole: Line, robot: Robot, lane: Size) {
+proof fn a_front_carton_is_still_to_stack(whole: Line, robot: Robot, lane: Size) {
   require is_from_the_first(whole.pallet(robot).cartons)
   require lane < whole.lanes.size and whole.lanes[lane].cartons.size > 0
 
