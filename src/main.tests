@@ -1,5 +1,6 @@
 // These tests run the real main on a simulated machine.
-import server/scenarios { CommandResult, HostProcess, run_command, start_command, wait }
+import server/scenarios { CommandResult, run_command, wait }
+import ./sessions { Session, contradicted, three_carton_plan, with_plan }
 
 test "a plan that's missing or wrong is refused" with scenarios {
   scenarios.run(main, autostart: false, files: [("wrong", `{"lanes": []}`)], () => {
@@ -23,30 +24,16 @@ const small_plan = `
   }
   `
 
-// A running coordinator, and how much of its output has been looked at.
-type Session { process: HostProcess, read: Size = 0 }
-
 fn with_session(scene: fn(edit Session)) {
-  scenarios.run(main, autostart: false, files: [("plan", small_plan.bytes)], () => {
-    var session = Session { process: start_command("plan --timeout 10s --attempts 2") }
+  with_plan(small_plan, () => {
+    var session = Session("plan --timeout 10s --attempts 2")
     scene(edit session)
   })
 }
 
-fn Session.output_after(edit self, time: Duration) -> Text {
-  wait(time)
-  output = @process.stdout()
-  copy output[replace(edit @read, output.size)..]
-}
-
-fn Session.say(edit self, text: Str) -> Text {
-  @process.type_text(text)
-  @output_after(100ms)
-}
-
-fn Session.start_picking(edit self) {
-  expect @say("carton 1 cola\n") == "seen 1\nfeed 1 carton 1 lane 1\n"
-  expect @say("done 1\n") == "pick 2 carton 1 lane 1 robot a layer 1 slot 1\n"
+fn start_picking(edit session: Session) {
+  expect session.say("carton 1 cola\n") == "seen 1\nfeed 1 carton 1 lane 1\n"
+  expect session.say("done 1\n") == "pick 2 carton 1 lane 1 robot a layer 1 slot 1\n"
 }
 
 test "a run with a jam, from start to end" with scenarios {
@@ -74,7 +61,7 @@ test "a run with a jam, from start to end" with scenarios {
 
 test "a move that's never confirmed is repeated, and then reported" with scenarios {
   with_session((edit session) => {
-    session.start_picking()
+    start_picking(edit session)
     expect session.output_after(9s) == ""
     expect session.output_after(2s) == "pick 2 carton 1 lane 1 robot a layer 1 slot 1\n"
     expect session.output_after(10s) == "" and session.process.exit_code() == 3
@@ -95,7 +82,7 @@ test "a move that's never confirmed is repeated, and then reported" with scenari
 
 test "a signal lets the move underway finish, and starts no other" with scenarios {
   with_session((edit session) => {
-    session.start_picking()
+    start_picking(edit session)
     session.process.signal(each(:int, :term, :hup))
     expect session.say("carton 2 tea\n") == "seen 2\n" and session.process.exit_code() is none
     expect session.say("done 2\n") == "" and session.process.exit_code() == 4
@@ -114,7 +101,7 @@ test "lines may come in pieces, and one that can't be read is skipped" with scen
 
 test "a confirmation that's cut off by the end of input doesn't count" with scenarios {
   with_session((edit session) => {
-    session.start_picking()
+    start_picking(edit session)
     _ = session.say("done 2")
     session.process.close_input()
     expect session.process.wait_for_exit(1s) == 3
@@ -124,7 +111,7 @@ test "a confirmation that's cut off by the end of input doesn't count" with scen
 
 test "confirmations are still taken after the equipment stops reading" with scenarios {
   with_session((edit session) => {
-    session.start_picking()
+    start_picking(edit session)
     session.process.close_output()
     _ = session.say("carton 2 soap\n")
     _ = session.say("done 2\n")
@@ -141,7 +128,7 @@ fn ending(input: Str, options: Str = "") -> (Int, Text) {
 }
 
 test "each way to end has its own message" with scenarios {
-  scenarios.run(main, autostart: false, files: [("plan", small_plan.bytes)], () => {
+  with_plan(small_plan, () => {
     expect ending("carton 1 x\ncarton 2 x\ncarton 3 x\ncarton 4 tea\n")
       == (1, "jammed: no diversion can free a needed carton")
     expect ending("carton 1 x\nend 1\n")
@@ -158,7 +145,7 @@ test "each way to end has its own message" with scenarios {
 
 test "an unconfirmed move doesn't hide that the scanner contradicted itself" with scenarios {
   with_session((edit session) => {
-    session.start_picking()
+    start_picking(edit session)
     _ = session.say("carton 1 tea\n")
     expect session.process.wait_for_exit(1m) == 3
     expect session.process.stderr().contains("unconfirmed: ")
@@ -166,18 +153,10 @@ test "an unconfirmed move doesn't hide that the scanner contradicted itself" wit
   })
 }
 
-const three_carton_plan = `
-  {
-    "lanes": [2, 2],
-    "recirculation": {"capacity": 3, "travel_ms": 0},
-    "pallets": {"a": [["tea", "eggs"]], "b": [["cola"]]}
-  }
-  `
-
 // The report of a run that's contradicted before it sends anything.
 fn contradicted_report(input: Str) -> Text {
   var report = ""
-  scenarios.run(main, autostart: false, files: [("plan", three_carton_plan.bytes)], () => {
+  with_plan(three_carton_plan, () => {
     result = run_command("plan", input: input)
     expect result.exit_code == 3 and result.stdout == ""
     report = result.stderr
@@ -186,12 +165,11 @@ fn contradicted_report(input: Str) -> Text {
   report
 }
 
-const contradicted = "contradicted: the scanner's reports disagree"
-
 // The indented lines between that report's headline and its first pallet.
 fn disagreements(input: Str) -> List<Text> {
-  lines = contradicted_report(input).cut_text("\npallet a").0.lines()
-  expect lines[0] == contradicted
+  report = contradicted_report(input)
+  expect report.starts_with(contradicted)
+  lines = report.cut_text("\npallet a").0.lines()
   lines[1..].map(line => copy (line.strip_prefix("  ") else panic("it's indented")))
 }
 
@@ -247,7 +225,7 @@ test "an end that was refused isn't the size on record" with scenarios {
 test "disagreements follow any unconfirmed moves, and include those heard while waiting for them"
     with scenarios {
   with_session((edit session) => {
-    session.start_picking()
+    start_picking(edit session)
     _ = session.say("carton 1 bleach\n")
     expect session.output_after(10s) == "pick 2 carton 1 lane 1 robot a layer 1 slot 1\n"
     _ = session.say("carton 0 tea\n")
@@ -303,7 +281,7 @@ test "a doubtful carton is marked on a pallet, in a lane and on the loop" with s
 
 test "the report names every move that's in doubt, and marks just those cartons" with scenarios {
   with_session((edit session) => {
-    session.start_picking()
+    start_picking(edit session)
     expect session.say("carton 2 tea\ncarton 3 tea\n") == "seen 3\nfeed 3 carton 2 lane 1\n"
     session.process.close_input()
     expect session.process.wait_for_exit(1s) == 3
@@ -325,7 +303,7 @@ test "the report names every move that's in doubt, and marks just those cartons"
 test "each scanner report is acknowledged, even a repeat, but only as far as it's recorded"
     with scenarios {
   with_session((edit session) => {
-    session.start_picking()
+    start_picking(edit session)
     expect session.say("carton 1 cola\n") == "seen 1\n"
     expect session.say("carton 3 soap\n") == "seen 1\n"
     expect session.say("end 2\n") == "seen 1\n"
@@ -335,9 +313,9 @@ test "each scanner report is acknowledged, even a repeat, but only as far as it'
 }
 
 test "by default, a command is sent three times, 30 s apart" with scenarios {
-  scenarios.run(main, autostart: false, files: [("plan", small_plan.bytes)], () => {
-    var session = Session { process: start_command("plan") }
-    session.start_picking()
+  with_plan(small_plan, () => {
+    var session = Session("plan")
+    start_picking(edit session)
     for _ in 0..2 {
       expect session.output_after(29s) == ""
       expect session.output_after(1s) == "pick 2 carton 1 lane 1 robot a layer 1 slot 1\n"
@@ -390,7 +368,7 @@ test "all that has arrived is heard before anything is done, however many reads 
 
 test "no move starts once the input has ended, since it could never be confirmed" with scenarios {
   with_session((edit session) => {
-    session.start_picking()
+    start_picking(edit session)
     session.process.type_text("carton 2 tea\ndone 2\n")
     session.process.close_input()
     expect session.output_after(1s) == "" and session.process.exit_code() == 3
@@ -407,7 +385,7 @@ test "the report counts the cartons of the batch that haven't been scanned" with
 
 test "the log doesn't say that a command is repeated when it can't be sent" with scenarios {
   with_session((edit session) => {
-    session.start_picking()
+    start_picking(edit session)
     session.process.close_output()
     expect session.process.wait_for_exit(1m) == 3
     expect session.process.stderr().starts_with("can't write to the equipment: ")

@@ -1,10 +1,13 @@
 // Runs the real main with a state file, and then again from that file.
 import codec
 import server/scenarios {
-  CommandResult, DiskFault, HostProcess, power_loss, read_file_bytes, run_command, set_disk_fault,
-  start_command, wait, write_file,
+  CommandResult, DiskFault, power_loss, read_file_bytes, run_command, set_disk_fault, start_command,
+  wait, write_file,
 }
-import ./main as program
+import ./sessions {
+  Session, complete, contradicted, disconnected, short, stopped, three_carton_plan, unsaved,
+  with_plan,
+}
 
 fn plan_text(lane: Int = 2, loop_capacity: Int = 2, layer: Str = `"x", "y"`, b: Str = "") -> Text {
   """
@@ -16,40 +19,12 @@ fn plan_text(lane: Int = 2, loop_capacity: Int = 2, layer: Str = `"x", "y"`, b: 
     """
 }
 
-fn with_plan(text: Str = plan_text(), scene: fn()) {
-  scenarios.run(program.main, autostart: false, files: [("plan", text.bytes)], scene)
-}
-
-// A running coordinator, and how much of its output has been looked at.
-type Session { process: HostProcess, read: Size = 0 }
-
-fn Session.new(options: Str = "") -> Session {
-  Session { process: start_command("plan --state run --timeout 10s {options}") }
-}
-
-fn Session.output_after(edit self, time: Duration) -> Text {
-  wait(time)
-  output = @process.stdout()
-  copy output[replace(edit @read, output.size)..]
-}
-
-fn Session.say(edit self, text: Str) -> Text {
-  @process.type_text(text)
-  @output_after(100ms)
-}
-
-fn Session.kill(self) {
-  @process.signal(:kill)
-  expect @process.wait_for_exit(1s) is not none
-}
+// Starts or resumes the run whose state file is `run`.
+fn start_run(options: Str = "") -> Session { Session("plan --state run --timeout 10s {options}") }
 
 fn after_opening(stderr: Str) -> Text { copy (stderr.cut('\n').1 else panic("it has started")) }
 
-fn Session.log(self) -> Text { after_opening(@process.stderr()) }
-
-fn Session.has_ended(self, code: Int, text: Str) -> Bool {
-  @process.wait_for_exit(1s) == code and @process.stderr().contains(text)
-}
+fn log_of(session: Session) -> Text { after_opening(session.process.stderr()) }
 
 const new_run = "new run: the line and the pallets are taken to be empty\n"
 const already_complete = "resumed run: already complete, so nothing is moved\n"
@@ -61,18 +36,18 @@ fn resumed_with(scanned: Int, stacked: Int) -> Text {
 const pick_x = "pick 2 carton 1 lane 1 robot a layer 1 slot 1\n"
 
 fn picking(options: Str = "") -> Session {
-  var session = Session(options)
+  var session = start_run(options)
   expect session.say("carton 1 x\n") == "seen 1\nfeed 1 carton 1 lane 1\n"
   expect session.say("done 1\n") == pick_x
   session
 }
 
 // Carries on from the pick of carton 1 to the end.
-fn Session.finish(edit self) {
-  expect @say("done 2\ncarton 2 y\nend 2\n") == "seen all\nfeed 3 carton 2 lane 1\n"
-  expect @say("done 3\n") == "pick 4 carton 2 lane 1 robot a layer 1 slot 2\n"
-  expect @say("done 4\n") == ""
-  expect @has_ended(0, "complete: both pallets are stacked\npallet a (complete): 1 x, 2 y\n")
+fn finish(edit session: Session) {
+  expect session.say("done 2\ncarton 2 y\nend 2\n") == "seen all\nfeed 3 carton 2 lane 1\n"
+  expect session.say("done 3\n") == "pick 4 carton 2 lane 1 robot a layer 1 slot 2\n"
+  expect session.say("done 4\n") == ""
+  expect session.has_ended(0, "complete: both pallets are stacked\npallet a (complete): 1 x, 2 y\n")
 }
 
 fn expect_refusal(arguments: Str, why: Str) {
@@ -84,39 +59,39 @@ fn expect_refusal(arguments: Str, why: Str) {
 
 test "a move that was underway is repeated after one timeout, and the numbers go on"
     with scenarios {
-  with_plan(scene: () => {
+  with_plan(plan_text(), () => {
     first = picking()
     if each(true, false) { first.kill() } else { power_loss() }
-    var session = Session()
+    var session = start_run()
     expect session.output_after(9900ms) == "" and session.output_after(200ms) == pick_x
-    session.finish()
+    finish(edit session)
   })
 }
 
 test "with one attempt, a resumed run only waits for the confirmation" with scenarios {
-  with_plan(scene: () => {
+  with_plan(plan_text(), () => {
     picking().kill()
-    var session = Session("--attempts 1")
+    var session = start_run("--attempts 1")
     expect session.output_after(9900ms) == "" and session.process.exit_code() is none
     expect session.output_after(200ms) == "" and session.has_ended(3, "unconfirmed: ")
 
-    session = Session("--attempts 1")
-    session.finish()
+    session = start_run("--attempts 1")
+    finish(edit session)
   })
 }
 
 test "a complete run just reports that again, whatever the scanner says" with scenarios {
-  with_plan(scene: () => {
+  with_plan(plan_text(), () => {
     var session = picking()
-    session.finish()
+    finish(edit session)
     expect run_command("plan --state run", input: "carton 1 z\ncarton 3 z\n")
-      == CommandResult { stderr: already_complete + session.log() }
+      == CommandResult { stderr: already_complete + log_of(session) }
   })
 }
 
 test "a state file is refused while another run has it" with scenarios {
-  with_plan(scene: () => {
-    first = Session()
+  with_plan(plan_text(), () => {
+    first = start_run()
     wait(1s)
     expect_refusal("plan --state run", "the state file is in use by another run")
     first.kill()
@@ -125,9 +100,9 @@ test "a state file is refused while another run has it" with scenarios {
 }
 
 test "of two runs that start together, one goes on" with scenarios {
-  with_plan(scene: () => {
+  with_plan(plan_text(), () => {
     runs = simulate(only: [], () => {
-      both = [Session(), Session()]
+      both = [start_run(), start_run()]
       wait(1m)  // Either may be paused before each of its file operations.
       both
     })
@@ -138,7 +113,7 @@ test "of two runs that start together, one goes on" with scenarios {
 }
 
 test "a file that's foreign or damaged is refused, and so is another plan" with scenarios {
-  with_plan(scene: () => {
+  with_plan(plan_text(), () => {
     picking().kill()
     write_file("other", plan_text(lane: 3))
     expect_refusal("other --state run", "the plan differs from the saved run's")
@@ -154,7 +129,7 @@ test "a file that's foreign or damaged is refused, and so is another plan" with 
 }
 
 test "a start is refused if the state file can't be written" with scenarios {
-  with_plan(scene: () => {
+  with_plan(plan_text(), () => {
     if each(true, false) { picking().kill() }
     before = read_file_bytes("run")
     set_disk_fault(each(DiskFault.full, :error, :error_after(1)))
@@ -164,14 +139,12 @@ test "a start is refused if the state file can't be written" with scenarios {
   })
 }
 
-const unsaved = "unsaved: the state file can't be written\n"
-
 test "after a save fails, only the moves that were saved are seen through" with scenarios {
-  with_plan(scene: () => {
+  with_plan(plan_text(), () => {
     var session = picking()
     set_disk_fault(each(DiskFault.full, :error, :error_after(1)))
     expect session.say("carton 2 y\n") == ""
-    expect session.log().starts_with("can't save the run: ")
+    expect log_of(session).starts_with("can't save the run: ")
     expect session.output_after(10s) == pick_x
     expect session.say("done 2\n") == "" and session.has_ended(3, """
       \n{unsaved}pallet a (needs y): 1 x
@@ -182,9 +155,9 @@ test "after a save fails, only the moves that were saved are seen through" with 
       """)
 
     set_disk_fault(:ok)
-    session = Session()
+    session = start_run()
     expect session.output_after(10100ms) == pick_x
-    session.finish()
+    finish(edit session)
   })
 }
 
@@ -204,7 +177,7 @@ test "a report that isn't saved says so, however the run ends" with scenarios {
     session.process.type_text(input)
     if each(true, false) { session.process.close_input() }
     expect session.process.wait_for_exit(1m) == 3
-    expect session.log().cut('\n').1 is some(report)
+    expect log_of(session).cut('\n').1 is some(report)
       and report.starts_with("{headline}{unsaved}pallet a ")
   })
 }
@@ -213,7 +186,7 @@ const feed_x = "feed 1 carton 1 lane 1\n"
 
 // The feed of carton 1 has been confirmed, and its pick is being saved, which takes 30 s.
 fn saving_slowly() -> Session {
-  var session = Session("--attempts 2")
+  var session = start_run("--attempts 2")
   expect session.say("carton 1 x\n") == "seen 1\n{feed_x}"
   set_disk_fault(:slow(15s))
   expect session.say("done 1\n") == ""
@@ -221,7 +194,7 @@ fn saving_slowly() -> Session {
 }
 
 test "a stop that comes during a save holds back the new move" with scenarios {
-  with_plan(scene: () => {
+  with_plan(plan_text(), () => {
     var session = saving_slowly()
     _ = session.say(each("", "done 2\n"))
     how = each(0..3)
@@ -235,14 +208,14 @@ test "a stop that comes during a save holds back the new move" with scenarios {
     expect session.has_ended(if how == 2 { 3 } else { 4 }, "lane 1: 1 x\n")
 
     set_disk_fault(:ok)
-    session = Session()
+    session = start_run()
     expect session.output_after(100ms) == pick_x
-    session.finish()
+    finish(edit session)
   })
 }
 
 test "a slow save doesn't use up a move's timeout" with scenarios {
-  with_plan(scene: () => {
+  with_plan(plan_text(), () => {
     var session = saving_slowly()
     expect session.output_after(29s) == "" and session.output_after(2s) == pick_x
     expect session.output_after(8s) == "" and session.output_after(2s) == pick_x
@@ -251,8 +224,8 @@ test "a slow save doesn't use up a move's timeout" with scenarios {
 
 test "a carton that's reported during a save isn't acknowledged until it's saved too"
     with scenarios {
-  with_plan(scene: () => {
-    var session = Session()
+  with_plan(plan_text(), () => {
+    var session = start_run()
     _ = session.say("")
     set_disk_fault(:slow(1s))
     expect session.say("carton 1 x\n") == "" and session.say("carton 2 y\n") == ""
@@ -268,7 +241,7 @@ type Mishap = kill | power_cut | full_disk
 // The scanner sends `first`, and then `meanwhile` while that's being saved. The mishap cuts the
 // next save short. Returns all that the run sent.
 fn cut_off_after_one_save(first: Str, meanwhile: Str, mishap: Mishap) -> Text {
-  var session = Session()
+  var session = start_run()
   _ = session.say("")
   set_disk_fault(:slow(1s))
   expect session.say(first) == "" and session.say(meanwhile) == ""
@@ -294,7 +267,7 @@ test "a correction that comes during a save isn't acknowledged until it's saved 
 
 test "that correction is acknowledged after the next save, if the run is still going"
     with scenarios {
-  with_plan(scene: () => {
+  with_plan(plan_text(), () => {
     var session = picking()
     set_disk_fault(:slow(1s))
     expect session.say("carton 2 y\nend 2\n") == "" and session.say("carton 2 bleach\n") == ""
@@ -345,7 +318,7 @@ test "whatever the scanner says during a save, it's either kept or left for it t
   meanwhile: Reports,
   mishap: Mishap,
 ) with scenarios {
-  with_plan(scene: () => {
+  with_plan(plan_text(), () => {
     var first: List<Report> = [:carton(1, :x)]
     if each(false, true) { first.push(:carton(2, :y)) }
     if each(false, true) { first.push(:end(first.size)) }
@@ -362,25 +335,15 @@ test "whatever the scanner says during a save, it's either kept or left for it t
   })
 }
 
-// Confirms each move at once, until the run has no more to send.
-fn Session.work_through(edit self, scans: Str) {
-  var output = @say(scans)
-  loop {
-    moves = output.lines().filter(line => not line.starts_with("seen"))
-    if moves.is_empty() { return }
-    output = @say(moves.map(line => "done {line.words().list()[1]}\n").join(""))
-  }
-}
-
 test "a jam is cleared by lifting cartons" with scenarios {
   with_plan(plan_text(lane: 1, loop_capacity: 1, layer: `"x"`), () => {
-    var session = Session()
+    var session = start_run()
     session.work_through("carton 1 s\ncarton 2 s\ncarton 3 s\ncarton 4 x\nend 4\n")
     expect session.has_ended(1, "jammed: ")
 
-    session = Session("--lift 2 --lift 1")
+    session = start_run("--lift 2 --lift 1")
     session.work_through("")
-    expect session.process.exit_code() == 0 and session.log() == """
+    expect session.process.exit_code() == 0 and log_of(session) == """
       complete: both pallets are stacked
       pallet a (complete): 4 x
       pallet b (complete): empty
@@ -397,7 +360,7 @@ test "a jam is cleared by lifting cartons" with scenarios {
 }
 
 test "a batch is short if its only needed carton was lifted" with scenarios {
-  with_plan(scene: () => {
+  with_plan(plan_text(), () => {
     expect run_command("plan --state run", input: "carton 1 x\nend 1\nstop\n").exit_code == 4
     expect run_command("plan --state run --lift 1").stderr
       .starts_with("{resumed_with(1, 0)}short: ")
@@ -405,7 +368,7 @@ test "a batch is short if its only needed carton was lifted" with scenarios {
 }
 
 test "a carton that's unscanned, moving or covered can't be lifted" with scenarios {
-  with_plan(scene: () => {
+  with_plan(plan_text(), () => {
     picking().kill()
     lift = "plan --state run --lift"
     expect_refusal("{lift} 1", "carton 1 can't be lifted: it's in a move that's underway")
@@ -413,8 +376,8 @@ test "a carton that's unscanned, moving or covered can't be lifted" with scenari
       expect_refusal("{lift} {number}", "carton {number} can't be lifted: it hasn't been scanned")
     }
 
-    var session = Session()
-    session.finish()
+    var session = start_run()
+    finish(edit session)
     expect_refusal(
       "{lift} 1",
       "carton 1 can't be lifted: it's on a pallet, and those stacked after it have to be lifted too",
@@ -423,25 +386,25 @@ test "a carton that's unscanned, moving or covered can't be lifted" with scenari
 }
 
 test "amendments need a saved run" with scenarios {
-  with_plan(scene: () => {
+  with_plan(plan_text(), () => {
     arguments = "plan {each("--lift 1", "--more")} {each("", "--state run")}"
     expect_refusal(arguments, "--lift and --more need a saved run to resume")
   })
 }
 
 test "lifting a doubtful carton lets the run go on, and needn't be given again" with scenarios {
-  with_plan(scene: () => {
+  with_plan(plan_text(), () => {
     var session = picking()
     _ = session.say("carton 2 soap\ncarton 2 bleach\n")
     session.kill()
 
     // The move that was underway is seen through, and no other starts.
-    session = Session()
+    session = start_run()
     expect session.say("carton 3 y\ndone 2\n") == "seen 3\n"
     expect session.has_ended(3, "contradicted: ")
 
     expect run_command("plan --state run --lift 2", input: "stop\n").exit_code == 4
-    session = Session()
+    session = start_run()
     session.work_through("carton 2 tea\n")
     expect session.has_ended(0, "1 x, 3 y\n") and session.has_ended(0, "lifted: 2 soap\n")
   })
@@ -449,7 +412,7 @@ test "lifting a doubtful carton lets the run go on, and needn't be given again" 
 
 test "a correction of several words is acknowledged, saved and lifted like any other"
     with scenarios {
-  with_plan(scene: () => {
+  with_plan(plan_text(), () => {
     var session = picking()
     expect session.say("carton 1 drain cleaner\n") == "seen 1\n"
     session.kill()
@@ -458,7 +421,7 @@ test "a correction of several words is acknowledged, saved and lifted like any o
       pallet a (needs y): 1 x (doubtful)
       """)
 
-    session = Session("--lift 1")
+    session = start_run("--lift 1")
     expect session.say("carton 1 drain cleaner\n") == "seen 1\n"
     session.work_through("carton 2 x\ncarton 3 y\n")
     expect session.has_ended(0, complete) and not session.process.stderr().contains("can't read")
@@ -466,19 +429,19 @@ test "a correction of several words is acknowledged, saved and lifted like any o
 }
 
 test "a short batch is made up with more cartons" with scenarios {
-  with_plan(scene: () => {
+  with_plan(plan_text(), () => {
     for scans in ["carton 1 x\nend 1\n", ""] {
-      var session = Session()
+      var session = start_run()
       session.work_through(scans)
       expect session.has_ended(1, "short: ") and session.has_ended(1, "pallet a (needs y): 1 x\n")
     }
 
     // It's saved at once, so it needn't be given again after a kill.
-    var session = Session("--more")
+    var session = start_run("--more")
     expect session.output_after(1s) == ""
     if each(true, false) {
       session.kill()
-      session = Session()
+      session = start_run()
     }
 
     session.work_through("carton 2 y\nend 2\n")
@@ -488,13 +451,13 @@ test "a short batch is made up with more cartons" with scenarios {
 
 test "a carton beyond the batch's end isn't acknowledged, so it's stacked after --more"
     with scenarios {
-  with_plan(scene: () => {
-    var session = Session()
+  with_plan(plan_text(), () => {
+    var session = start_run()
     expect session.say("carton 1 x\nend 1\n") == "seen all\n{feed_x}"
     expect session.say("carton 2 y\nend 2\n") == "seen 1\n"
     expect session.say("done 1\n") == "" and session.has_ended(3, contradicted)
 
-    session = Session("--more")
+    session = start_run("--more")
     session.work_through("carton 2 y\nend 2\n")
     expect session.process.stdout().lines().has("seen all")
     expect session.has_ended(0, "{complete}pallet a (complete): 1 x, 2 y\n")
@@ -508,13 +471,13 @@ type Events = List<Event> where it.size <= 8
 test "every carton that a `seen` covers is on record, whatever is said of the batch's size" (
   events: Events,
 ) with scenarios {
-  with_plan(scene: () => {
+  with_plan(plan_text(), () => {
     // The pick is never confirmed, so a run that's contradicted still answers.
     var session = picking(), reported = 1, covered = 1
     for event in events {
       if event is :resume | :resume_with_more {
         session.kill()
-        session = Session(if event is :resume { "" } else { "--more" })
+        session = start_run(if event is :resume { "" } else { "--more" })
       }
 
       if event is :next_carton { reported += 1 }
@@ -531,23 +494,13 @@ test "every carton that a `seen` covers is on record, whatever is said of the ba
 }
 
 test "adding cartons settles every disagreement but one about a product" with scenarios {
-  with_plan(scene: () => {
+  with_plan(plan_text(), () => {
     input = "carton 1 x\nend 1\ncarton 2 y\ncarton 1 z\ncarton 0 x\nend 2\n"
     expect run_command("plan --state run", input: input).exit_code == 3
     expect run_command("plan --state run --more").stderr
       .starts_with("{resumed_with(1, 0)}{contradicted}  carton 1 was x, then z\npallet a")
   })
 }
-
-const contradicted = "contradicted: the scanner's reports disagree\n"
-
-const three_carton_plan = `
-  {
-    "lanes": [2, 2],
-    "recirculation": {"capacity": 3, "travel_ms": 0},
-    "pallets": {"a": [["tea", "eggs"]], "b": [["cola"]]}
-  }
-  `
 
 // The same plan, in another layout.
 const packed_plan = `
@@ -572,7 +525,6 @@ test "one record is carried through stops, contradictions, amendments and refusa
   with_plan(three_carton_plan, () => {
     write_file("packed", packed_plan)
     write_file("other", three_carton_plan.replace(`"tea", "eggs"`, `"tea"], ["eggs"`))
-    stopped = "stopped: every move that was underway has finished\n"
     input = "carton 1 tea\ncarton 2 soap\ncarton 3 cola\nend 4\nstop\n"
     expect_report(
       "plan --state run",
@@ -610,14 +562,13 @@ test "one record is carried through stops, contradictions, amendments and refusa
     expect_refusal("other --state run --lift 3", "the plan differs from the saved run's")
     expect_refusal("plan --state other", "the file given to --state isn't a state file")
 
-    disconnected = "disconnected: the link to the equipment was lost\n"
     expect_report("plan --state run", "", 3, resumed_with(5, 0) + disconnected, left)
   })
 }
 
 // Works a run to its end, and returns all that it logged.
 fn stderr_of(options: Str, scans: Str, code: Int) -> Text {
-  var session = Session(options)
+  var session = start_run(options)
   session.work_through(scans)
   expect session.process.wait_for_exit(1s) == code
   session.process.stderr()
@@ -629,8 +580,6 @@ fn report_of(options: Str, scans: Str, code: Int) -> Text {
 }
 
 const x_and_y = "carton 1 x\ncarton 2 y\nend 2\n"
-const complete = "complete: both pallets are stacked\n"
-const short = "short: the batch has no carton that either robot needs next\n"
 
 // The whole report of a run that has left nothing on the line.
 fn cleared(headline: Str, a: Str, b: Str = "(complete): empty", lifted: Str) -> Text {
@@ -647,14 +596,14 @@ fn cleared(headline: Str, a: Str, b: Str = "(complete): empty", lifted: Str) -> 
 }
 
 test "a stacked carton is lifted, and replaced in its slot by a new move" with scenarios {
-  with_plan(scene: () => {
+  with_plan(plan_text(), () => {
     _ = report_of("", x_and_y, 0)
-    var session = Session("--lift 2")
+    var session = start_run("--lift 2")
     expect session.output_after(1s) == "" and session.process.exit_code() == 1
-    expect session.log() == cleared(short, "(needs y): 1 x", lifted: "2 y")
+    expect log_of(session) == cleared(short, "(needs y): 1 x", lifted: "2 y")
 
     // The first pick's confirmation isn't taken for its replacement's.
-    session = Session("--more")
+    session = start_run("--more")
     expect session.say("carton 3 y\nend 3\n") == "seen all\nfeed 5 carton 3 lane 1\n"
     expect session.say("done 5\n") == "pick 6 carton 3 lane 1 robot a layer 1 slot 2\n"
     expect session.say("done 4\n") == "" and session.process.exit_code() is none
@@ -666,7 +615,7 @@ test "a stacked carton is lifted, and replaced in its slot by a new move" with s
 }
 
 test "a refused start leaves a stacked carton on its pallet" with scenarios {
-  with_plan(scene: () => {
+  with_plan(plan_text(), () => {
     report = report_of("", x_and_y, 0)
     expect report.starts_with("{complete}pallet a (complete): 1 x, 2 y\n")
     expect_refusal(
@@ -680,9 +629,9 @@ test "a refused start leaves a stacked carton on its pallet" with scenarios {
 }
 
 test "a spare that's on the line replaces a stacked carton" with scenarios {
-  with_plan(scene: () => {
+  with_plan(plan_text(), () => {
     expect report_of("", "carton 1 x\ncarton 2 y\ncarton 3 y\nend 3\n", 0).contains(": 1 x, 2 y\n")
-    var session = Session("--lift 2")
+    var session = start_run("--lift 2")
     session.work_through("")
     expect session.process.stdout().ends_with(" carton 3 lane 1 robot a layer 1 slot 2\n")
     expect session.has_ended(0, cleared(complete, "(complete): 1 x, 3 y", lifted: "2 y"))
@@ -690,7 +639,7 @@ test "a spare that's on the line replaces a stacked carton" with scenarios {
 }
 
 test "lifting a doubtful carton off its pallet lets the run go on" with scenarios {
-  with_plan(scene: () => {
+  with_plan(plan_text(), () => {
     var session = picking()
     expect session.say("done 2\n") == "" and session.say("carton 1 bleach\n") == "seen 1\n"
     expect session.has_ended(3, "{contradicted}  carton 1 was x, then bleach\n")
@@ -712,10 +661,10 @@ const two_layers = `"x"], ["y"`
 test "a kill doesn't bring a lifted carton back onto its pallet" with scenarios {
   with_plan(plan_text(layer: two_layers), () => {
     _ = report_of("", "carton 1 x\nend 1\n", 1)
-    var session = Session("--lift 1 --more")
+    var session = start_run("--lift 1 --more")
     expect session.say("carton 2 x\n") == "seen 2\nfeed 3 carton 2 lane 1\n"
     if each(true, false) { session.kill() } else { power_loss() }
-    session = Session()
+    session = start_run()
     expect session.say("done 3\n") == "pick 4 carton 2 lane 1 robot a layer 1 slot 1\n"
   })
 }
@@ -723,7 +672,7 @@ test "a kill doesn't bring a lifted carton back onto its pallet" with scenarios 
 test "a doubtful carton under another is lifted with it, and both are stacked again in order"
     with scenarios {
   with_plan(plan_text(layer: two_layers), () => {
-    var session = Session()
+    var session = start_run()
     session.work_through("carton 1 x\n")
     expect session.say("carton 2 y\n") == "seen 2\nfeed 3 carton 2 lane 1\n"
     expect session.say("done 3\n") == "pick 4 carton 2 lane 1 robot a layer 2 slot 1\n"
@@ -738,7 +687,7 @@ test "a doubtful carton under another is lifted with it, and both are stacked ag
       "{cant_lift} those stacked after it have to be lifted too",
     )
 
-    session = Session("--lift 1 --lift 2")
+    session = start_run("--lift 1 --lift 2")
     session.work_through("carton 3 x\ncarton 4 y\nend 4\n")
     expect session.process.stdout().lines().filter(line => line.starts_with("pick")) == [
       "pick 6 carton 3 lane 1 robot a layer 1 slot 1",
@@ -758,7 +707,6 @@ test "a lift off a pallet counts toward which robot chooses first" with scenario
 
 test "a lift off the infeed is answered as before" with scenarios {
   with_plan(plan_text(layer: `"tea", "eggs"`), () => {
-    stopped = "stopped: every move that was underway has finished\n"
     places = "pallet a (needs tea): empty\npallet b (complete): empty\nlane 1: empty\nloop: empty\n"
     expect run_command("plan --state run", input: "carton 1 tea\ncarton 2 eggs\nend 2\nstop\n")
       == CommandResult {
@@ -785,8 +733,7 @@ test "a lift off the infeed is answered as before" with scenarios {
 
 test "a start says whether it's new or resumed, and counts lifted cartons as scanned"
     with scenarios {
-  with_plan(scene: () => {
-    stopped = "stopped: every move that was underway has finished\n"
+  with_plan(plan_text(), () => {
     places = "pallet a (needs x): empty\npallet b (complete): empty\nlane 1: empty\nloop: empty\n"
     expect run_command("plan --state run", input: "{x_and_y}stop\n") == CommandResult {
       exit_code: 4,
@@ -819,7 +766,7 @@ test "a start says whether it's new or resumed, and counts lifted cartons as sca
 
 test "a resumed run says that it's already complete, unless a stacked carton is lifted"
     with scenarios {
-  with_plan(scene: () => {
+  with_plan(plan_text(), () => {
     expect stderr_of("", x_and_y, 0).starts_with("{new_run}{complete}")
     expect stderr_of("", "", 0).starts_with("{already_complete}{complete}")
     expect stderr_of("--lift 2", "", 1).starts_with("{resumed_with(2, 1)}{short}")
@@ -846,7 +793,7 @@ test "full pallets aren't already complete while a disagreement is left" with sc
 }
 
 test "a lift is saved before anything is sent or reported, whatever fails" with scenarios {
-  with_plan(scene: () => {
+  with_plan(plan_text(), () => {
     before = report_of("", x_and_y, 0)
     process = simulate(() => {
       lifting = start_command("plan --state run --lift 2 --more")

@@ -5,8 +5,8 @@ import server/scenarios {
   DiskFault, HostProcess, power_loss, read_file_bytes, run_command, set_disk_fault, start_command,
   wait,
 }
-import ./main as program
 import ./plant { Plant, Setup }
+import ./sessions { with_plan }
 
 fn random_layers(edit rng: random.Rng) -> List<List<Text>> {
   List.filled_by(rng.below(3), _ => List.filled_by(1 + rng.below(3), _ => "p{rng.below(5)}"))
@@ -135,7 +135,7 @@ data Shift { outcome: Text, diversions: Int }
 
 fn run_shift(setup: Setup, seed: u64, upset: Upset? = none, at_tick: Int = 0) -> Shift {
   var outcome = "", diversions = 0
-  scenarios.run(program.main, autostart: false, files: [("plan", plan_file(setup).bytes)], () => {
+  with_plan(plan_file(setup), () => {
     process = start_command("plan --timeout 500ms --attempts {attempts}")
     wait(plant.tick)  // The run begins once the plan has been read.
     var floor = Plant(setup, seed), heard = 0, ticks = 0, jobs_at_stop: Set<Text>? = none
@@ -372,7 +372,7 @@ test "a batch is stacked, however often and however its runs are cut off" (seed:
     with scenarios {
   var rng = random.new(seed)
   setup = Setup { ..random_setup(edit rng), loop_capacity: 15 }
-  scenarios.run(program.main, autostart: false, files: [("plan", plan_file(setup).bytes)], () => {
+  with_plan(plan_file(setup), () => {
     var relay = Relay(setup, seed)
     for _ in 0..12 {
       fault = [DiskFault.ok, :slow(70ms), :slow(130ms), :full, :error_after(rng.below(12))]
@@ -420,7 +420,7 @@ test "a batch is stacked in order, whichever stacked cartons the operator tries 
 ) with scenarios {
   var rng = random.new(seed)
   setup = Setup { ..random_setup(edit rng), loop_capacity: 15 }
-  scenarios.run(program.main, autostart: false, files: [("plan", plan_file(setup).bytes)], () => {
+  with_plan(plan_file(setup), () => {
     var relay = Relay(setup, seed)
     for _ in 0..6 {
       for _ in 0..1 + rng.below(60) { relay.advance() }
@@ -449,7 +449,7 @@ test "a crash, a power cut or a disk error at any write loses nothing" with scen
     loss_percent: 0,
   }
 
-  scenarios.run(program.main, autostart: false, files: [("plan", plan_file(setup).bytes)], () => {
+  with_plan(plan_file(setup), () => {
     var relay = simulate(() => {
       var started = Relay(setup, 1)
       for _ in 0..60 { started.advance() }
