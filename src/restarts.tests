@@ -9,12 +9,18 @@ import ./sessions {
   with_plan,
 }
 
-fn plan_text(lane: Int = 2, loop_capacity: Int = 2, layer: Str = `"x", "y"`, b: Str = "") -> Text {
+// A plan with one lane. `a` and `b` are the layers of each pallet, in JSON.
+fn plan_text(
+  lane: Int = 2,
+  loop_capacity: Int = 2,
+  a: Str = `[["x", "y"]]`,
+  b: Str = "[]",
+) -> Text {
   """
     \{
       "lanes": [{lane}],
       "recirculation": \{"capacity": {loop_capacity}, "travel_ms": 0},
-      "pallets": \{"a": [[{layer}]], "b": [{b}]}
+      "pallets": \{"a": {a}, "b": {b}}
     }
     """
 }
@@ -162,7 +168,7 @@ test "after a save fails, only the moves that were saved are seen through" with 
 }
 
 test "a report that isn't saved says so, however the run ends" with scenarios {
-  with_plan(plan_text(layer: `"x"`), () => {
+  with_plan(plan_text(a: `[["x"]]`), () => {
     var session = picking("--attempts 1")
     set_disk_fault(:full)
     (input, headline) = each(
@@ -257,7 +263,7 @@ fn cut_off_after_one_save(first: Str, meanwhile: Str, mishap: Mishap) -> Text {
 
 test "a correction that comes during a save isn't acknowledged until it's saved too"
     with scenarios {
-  with_plan(plan_text(layer: `"x"`), () => {
+  with_plan(plan_text(a: `[["x"]]`), () => {
     expect cut_off_after_one_save("carton 1 x\nend 1\n", "carton 1 bleach\n", each(Mishap.all))
       == ""
     expect report_of("", "carton 1 bleach\nend 1\ndone 1\n", 3)
@@ -336,7 +342,7 @@ test "whatever the scanner says during a save, it's either kept or left for it t
 }
 
 test "a jam is cleared by lifting cartons" with scenarios {
-  with_plan(plan_text(lane: 1, loop_capacity: 1, layer: `"x"`), () => {
+  with_plan(plan_text(lane: 1, loop_capacity: 1, a: `[["x"]]`), () => {
     var session = start_run()
     session.work_through("carton 1 s\ncarton 2 s\ncarton 3 s\ncarton 4 x\nend 4\n")
     expect session.has_ended(1, "jammed: ")
@@ -649,17 +655,15 @@ test "lifting a doubtful carton off its pallet lets the run go on" with scenario
 }
 
 test "one start lifts cartons off both pallets" with scenarios {
-  with_plan(plan_text(layer: `"x"`, b: `["y"]`), () => {
+  with_plan(plan_text(a: `[["x"]]`, b: `[["y"]]`), () => {
     _ = report_of("", x_and_y, 0)
     expect report_of("--lift 2 --lift 1 --more", "carton 3 y\ncarton 4 x\nend 4\n", 0)
       == cleared(complete, "(complete): 4 x", "(complete): 3 y", lifted: "1 x, 2 y")
   })
 }
 
-const two_layers = `"x"], ["y"`
-
 test "a kill doesn't bring a lifted carton back onto its pallet" with scenarios {
-  with_plan(plan_text(layer: two_layers), () => {
+  with_plan(plan_text(a: `[["x"], ["y"]]`), () => {
     _ = report_of("", "carton 1 x\nend 1\n", 1)
     var session = start_run("--lift 1 --more")
     expect session.say("carton 2 x\n") == "seen 2\nfeed 3 carton 2 lane 1\n"
@@ -671,7 +675,7 @@ test "a kill doesn't bring a lifted carton back onto its pallet" with scenarios 
 
 test "a doubtful carton under another is lifted with it, and both are stacked again in order"
     with scenarios {
-  with_plan(plan_text(layer: two_layers), () => {
+  with_plan(plan_text(a: `[["x"], ["y"]]`), () => {
     var session = start_run()
     session.work_through("carton 1 x\n")
     expect session.say("carton 2 y\n") == "seen 2\nfeed 3 carton 2 lane 1\n"
@@ -698,15 +702,16 @@ test "a doubtful carton under another is lifted with it, and both are stacked ag
 }
 
 test "a lift off a pallet counts toward which robot chooses first" with scenarios {
-  with_plan(plan_text(layer: `"x"`, b: `["x", "y"]`), () => {
+  with_plan(plan_text(a: `[["x"]]`, b: `[["x", "y"]]`), () => {
     _ = report_of("", "carton 1 x\ncarton 2 x\ncarton 3 y\nend 3\n", 0)
     expect report_of("--lift 1 --lift 2 --lift 3 --more", "carton 4 x\nend 4\n", 1)
       == cleared(short, "(needs x): empty", "(needs y): 4 x", lifted: "1 x, 2 x, 3 y")
   })
 }
 
-test "a lift off the infeed is answered as before" with scenarios {
-  with_plan(plan_text(layer: `"tea", "eggs"`), () => {
+test "a carton lifted off the infeed stays lifted, and its replacement joins at the back"
+    with scenarios {
+  with_plan(plan_text(a: `[["tea", "eggs"]]`), () => {
     places = "pallet a (needs tea): empty\npallet b (complete): empty\nlane 1: empty\nloop: empty\n"
     expect run_command("plan --state run", input: "carton 1 tea\ncarton 2 eggs\nend 2\nstop\n")
       == CommandResult {
@@ -774,7 +779,7 @@ test "a resumed run says that it's already complete, unless a stacked carton is 
 }
 
 test "a run with nothing to stack is new the first time" with scenarios {
-  with_plan(plan_text().replace(`[["x", "y"]]`, "[]"), () => {
+  with_plan(plan_text(a: "[]"), () => {
     for opening in [new_run, already_complete] {
       result = run_command("plan --state run")
       expect result.exit_code == 0 and result.stdout == ""
@@ -784,7 +789,7 @@ test "a run with nothing to stack is new the first time" with scenarios {
 }
 
 test "full pallets aren't already complete while a disagreement is left" with scenarios {
-  with_plan(plan_text(layer: `"x"`), () => {
+  with_plan(plan_text(a: `[["x"]]`), () => {
     var session = picking()
     expect session.say("carton 0 x\ndone 2\n") == "seen 1\n" and session.has_ended(3, contradicted)
     expect stderr_of("", "", 3).starts_with("{resumed_with(1, 1)}{contradicted}")
@@ -829,7 +834,7 @@ const earlier_state_file = """
 
 test "an earlier version's state file resumes, and its stacked cartons can be lifted"
     with scenarios {
-  with_plan(plan_text(lane: 1, layer: `"x"`, b: `["y"]`), () => {
+  with_plan(plan_text(lane: 1, a: `[["x"]]`, b: `[["y"]]`), () => {
     write_file("run", codec.from_hex(earlier_state_file.replace("\n", "")) else panic("it's hex"))
     expect report_of("", "", 0) == """
       {complete}pallet a (complete): 3 x
