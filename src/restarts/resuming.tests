@@ -4,63 +4,13 @@ import server/scenarios {
   CommandResult, DiskFault, power_loss, read_file_bytes, run_command, set_disk_fault, start_command,
   wait, write_file,
 }
-import ./sessions {
+import ../sessions {
   Session, complete, contradicted, disconnected, short, stopped, three_carton_plan, unsaved,
   with_plan,
 }
-
-// A plan with one lane. `a` and `b` are the layers of each pallet, in JSON.
-fn plan_text(
-  lane: Int = 2,
-  loop_capacity: Int = 2,
-  a: Str = `[["x", "y"]]`,
-  b: Str = "[]",
-) -> Text {
-  """
-    \{
-      "lanes": [{lane}],
-      "recirculation": \{"capacity": {loop_capacity}, "travel_ms": 0},
-      "pallets": \{"a": {a}, "b": {b}}
-    }
-    """
-}
-
-// Starts or resumes the run whose state file is `run`.
-fn start_run(options: Str = "") -> Session { Session("plan --state run --timeout 10s {options}") }
-
-fn after_opening(stderr: Str) -> Text { copy (stderr.cut('\n').1 else panic("it has started")) }
-
-fn log_of(session: Session) -> Text { after_opening(session.process.stderr()) }
-
-const new_run = "new run: the line and the pallets are taken to be empty\n"
-const already_complete = "resumed run: already complete, so nothing is moved\n"
-
-fn resumed_with(scanned: Int, stacked: Int) -> Text {
-  "resumed run: {scanned} scanned, {stacked} stacked\n"
-}
-
-const pick_x = "pick 2 carton 1 lane 1 robot a layer 1 slot 1\n"
-
-fn picking(options: Str = "") -> Session {
-  var session = start_run(options)
-  expect session.say("carton 1 x\n") == "seen 1\nfeed 1 carton 1 lane 1\n"
-  expect session.say("done 1\n") == pick_x
-  session
-}
-
-// Carries on from the pick of carton 1 to the end.
-fn finish(edit session: Session) {
-  expect session.say("done 2\ncarton 2 y\nend 2\n") == "seen all\nfeed 3 carton 2 lane 1\n"
-  expect session.say("done 3\n") == "pick 4 carton 2 lane 1 robot a layer 1 slot 2\n"
-  expect session.say("done 4\n") == ""
-  expect session.has_ended(0, "complete: both pallets are stacked\npallet a (complete): 1 x, 2 y\n")
-}
-
-fn expect_refusal(arguments: Str, why: Str) {
-  before = read_file_bytes("run")
-  expect run_command(arguments, input: "carton 1 x\n")
-    == CommandResult { exit_code: 2, stderr: "palletizer: can't start: {why}\n" }
-  expect read_file_bytes("run") == before
+import ./saved_runs {
+  already_complete, expect_refusal, feed_x, finish, log_of, new_run, pick_x, picking, plan_text,
+  report_of, resumed_with, start_run, stderr_of, x_and_y,
 }
 
 test "a move that was underway is repeated after one timeout, and the numbers go on"
@@ -187,8 +137,6 @@ test "a report that isn't saved says so, however the run ends" with scenarios {
       and report.starts_with("{headline}{unsaved}pallet a ")
   })
 }
-
-const feed_x = "feed 1 carton 1 lane 1\n"
 
 // The feed of carton 1 has been confirmed, and its pick is being saved, which takes 30 s.
 fn saving_slowly() -> Session {
@@ -571,21 +519,6 @@ test "one record is carried through stops, contradictions, amendments and refusa
     expect_report("plan --state run", "", 3, resumed_with(5, 0) + disconnected, left)
   })
 }
-
-// Works a run to its end, and returns all that it logged.
-fn stderr_of(options: Str, scans: Str, code: Int) -> Text {
-  var session = start_run(options)
-  session.work_through(scans)
-  expect session.process.wait_for_exit(1s) == code
-  session.process.stderr()
-}
-
-// The same, without the opening line.
-fn report_of(options: Str, scans: Str, code: Int) -> Text {
-  after_opening(stderr_of(options, scans, code))
-}
-
-const x_and_y = "carton 1 x\ncarton 2 y\nend 2\n"
 
 // The whole report of a run that has left nothing on the line.
 fn cleared(headline: Str, a: Str, b: Str = "(complete): empty", lifted: Str) -> Text {
