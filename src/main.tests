@@ -1,6 +1,6 @@
 // These tests run the real main on a simulated machine.
 import server/scenarios { CommandResult, run_command, wait }
-import ./sessions { Session, contradicted, three_carton_plan, with_plan }
+import ./sessions { Session, contradicted, stopped, three_carton_plan, with_plan }
 
 test "a plan that's missing or wrong is refused" with scenarios {
   scenarios.run(main, autostart: false, files: [("wrong", `{"lanes": []}`)], () => {
@@ -23,6 +23,15 @@ const small_plan = `
     "pallets": {"a": [["cola"]], "b": [["tea"]]}
   }
   `
+
+test "a plan with a lane that holds nothing is refused" with scenarios {
+  with_plan(small_plan.replace("[2]", "[2, 0]"), () => {
+    expect run_command("plan") == CommandResult {
+      exit_code: 2,
+      stderr: "palletizer: can't use the plan: \"lanes[1]\": must be 1 to 1000000000\n",
+    }
+  })
+}
 
 fn with_session(scene: fn(edit Session)) {
   with_plan(small_plan, () => {
@@ -106,6 +115,24 @@ test "a confirmation that's cut off by the end of input doesn't count" with scen
     session.process.close_input()
     expect session.process.wait_for_exit(1s) == 3
     expect session.process.stderr().contains("lane 1: 1 cola (unconfirmed)\n")
+  })
+}
+
+test "a skipped number, a stray confirmation and a line that's cut off record nothing"
+    with scenarios {
+  with_plan(small_plan, () => {
+    input = "carton 1 cola\r\ncarton 3 tea\r\ndone 1\r\nend 3\r\nstop\r\ncarton 2 tea"
+    report = """
+      {stopped}pallet a (needs cola): empty
+      pallet b (needs tea): empty
+      lane 1: empty
+      loop: empty
+      infeed: 1 cola
+      unscanned: 2
+      diversions: 0
+
+      """
+    expect run_command("plan", input: input) == CommandResult { exit_code: 4, stderr: report }
   })
 }
 

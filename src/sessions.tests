@@ -12,6 +12,7 @@ pub const three_carton_plan = `
 
 // The lines that give a report's outcome.
 pub const complete = "complete: both pallets are stacked\n"
+pub const jammed = "jammed: no diversion can free a needed carton\n"
 pub const short = "short: the batch has no carton that either robot needs next\n"
 pub const stopped = "stopped: every move that was underway has finished\n"
 pub const disconnected = "disconnected: the link to the equipment was lost\n"

@@ -1,6 +1,6 @@
 // Resuming with --lift, for cartons that were taken off a lane, the loop or the infeed.
 import server/scenarios { CommandResult, run_command }
-import ../sessions { complete, contradicted, short, stopped, with_plan }
+import ../sessions { complete, contradicted, jammed, short, stopped, with_plan }
 import ./saved_runs {
   expect_refusal, finish, log_of, new_run, picking, plan_text, report_of, resumed_with, start_run,
 }
@@ -26,6 +26,21 @@ test "a jam is cleared by lifting cartons" with scenarios {
       """
     expect run_command("plan --state run --lift 3 --lift 1").stderr
       .contains("loop: empty\ninfeed: empty\nlifted: 1 s, 2 s, 3 s\n")
+  })
+}
+
+test "a run is still jammed if too few of the cartons in the way are lifted" with scenarios {
+  with_plan(plan_text(lane: 1, loop_capacity: 1, a: `[["x"]]`), () => {
+    places = "pallet a (needs x): empty\npallet b (complete): empty\nlane 1: empty\nloop: empty\n"
+    scans = "carton 1 s\ncarton 2 s\ncarton 3 s\ncarton 4 x\nend 4\n"
+    expect run_command("plan --state run", input: scans) == CommandResult {
+      exit_code: 1,
+      stderr: "{new_run}{jammed}{places}infeed: 1 s, 2 s, 3 s, 4 x\ndiversions: 0\n",
+    }
+
+    left = "infeed: 1 s, 2 s, 4 x\nlifted: 3 s\ndiversions: 0\n"
+    expect run_command("plan --state run --lift 3")
+      == CommandResult { exit_code: 1, stderr: "{resumed_with(4, 0)}{jammed}{places}{left}" }
   })
 }
 

@@ -71,10 +71,19 @@ test "adding cartons settles every disagreement but one about a product" with sc
   })
 }
 
-// The same plan, in another layout.
+// This is three_carton_plan in another layout.
 const packed_plan = `
   {"pallets":{"b":[["cola"]],"a":[["tea","eggs"]]},
    "lanes":[2,2],"recirculation":{"travel_ms":0,"capacity":3}}
+  `
+
+// This differs from it only in that pallet a has two layers.
+const layered_plan = `
+  {
+    "lanes": [2, 2],
+    "recirculation": {"capacity": 3, "travel_ms": 0},
+    "pallets": {"a": [["tea"], ["eggs"]], "b": [["cola"]]}
+  }
   `
 
 // Runs a command that moves nothing, and checks its whole report.
@@ -93,7 +102,7 @@ fn expect_report(arguments: Str, input: Str, code: Int, headline: Str, infeed: S
 test "one record is carried through stops, contradictions, amendments and refusals" with scenarios {
   with_plan(three_carton_plan, () => {
     write_file("packed", packed_plan)
-    write_file("other", three_carton_plan.replace(`"tea", "eggs"`, `"tea"], ["eggs"`))
+    write_file("other", layered_plan)
     input = "carton 1 tea\ncarton 2 soap\ncarton 3 cola\nend 4\nstop\n"
     expect_report(
       "plan --state run",

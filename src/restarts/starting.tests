@@ -47,6 +47,17 @@ test "a file that's foreign or damaged is refused, and so is another plan" with 
   })
 }
 
+test "an empty file isn't a state file, and one with only its first line is damaged"
+    with scenarios {
+  with_plan(plan_text(), () => {
+    write_file("run", "")
+    expect_refusal("plan --state run", "the file given to --state isn't a state file")
+
+    write_file("run", "palletizer state 1\n")
+    expect_refusal("plan --state run", "the state file is damaged")
+  })
+}
+
 test "a start is refused if the state file can't be written" with scenarios {
   with_plan(plan_text(), () => {
     if each(true, false) { picking().kill() }
