@@ -14,6 +14,7 @@ import ./routes { is_along }
 pub type Halt =
   | stopped       // The operator said to.
   | disconnected  // The equipment can't be reached.
+  | unsaved       // A save has failed, so a resumed run wouldn't know of a new move.
   | contradicted  // The scanner's reports disagree, so a carton may not be what it's taken for.
 
 // A report from the scanner that doesn't fit the record. `was` is what's on record.

@@ -35,19 +35,28 @@ type Link {
   claim @coordinator.jobs.line.plan == @plan
   claim every method { @plan == old @plan }
 
-// Returns the run as it ended, its outcome, and whether a save failed.
+// A run that's over.
+pub data Finished {
+  coordinator: Coordinator,
+  outcome: Outcome,
+  // A save has failed. The outcome may not say so, since that can happen after another halt, or
+  // once the run is over.
+  is_unsaved: Bool,
+}
+
 pub fn run(
   plan: Plan,
   take start: Coordinator,
   take history: Journal,
   write_timeout: Duration,
   signals: sockets.SignalQueue,
-) -> (Coordinator, Outcome, Bool) {
+) -> Finished {
   proved require start.jobs.line.plan == plan and not history.has_failed
-  claim result.0.jobs.line.plan == plan and is_outcome_of(result.1, result.0)
+  claim result.coordinator.jobs.line.plan == plan
+    and is_outcome_of(result.outcome, result.coordinator)
 
   // Moves are seen through, unless the input has ended.
-  claim has_seen_moves_through(result.0) or Coordinator.abandon called
+  claim has_seen_moves_through(result.coordinator) or Coordinator.abandon called
 
   // What was heard last is saved before it's reported.
   claim after Link.run_to_end(_, _) returned _ { Journal.save called }
@@ -59,7 +68,7 @@ pub fn run(
 
   // It doesn't listen, since the scanner may have gone on to another batch.
   if history.is_resumed and start.is_complete(Clock.monotonic()) {
-    return (start, :ended(:complete), false)
+    return Finished { coordinator: start, outcome: :ended(:complete), is_unsaved: false }
   }
 
   var link = Link {
@@ -73,7 +82,7 @@ pub fn run(
   outcome = link.run_to_end(signals)
   var last = take link.journal
   last.save()
-  (take link.coordinator, outcome, last.has_failed)
+  Finished { coordinator: take link.coordinator, outcome, is_unsaved: last.has_failed }
 }
 
 fn Link.run_to_end(edit self, signals: sockets.SignalQueue) -> Outcome {
@@ -245,7 +254,7 @@ fn Link.send_due(edit self, signals: sockets.SignalQueue, now: MonotonicTime) ->
   if not started.is_empty() { @journal.note(:started(started.map(job => job.move))) }
   is_held_up = @journal.is_behind()
   @journal.save()
-  if @journal.has_failed { @coordinator.halt_for(:stopped) }
+  if @journal.has_failed { @coordinator.halt_for(:unsaved) }
   var acknowledgment = @acknowledgment_for(replace(edit @owes_acknowledgment, false))
   spec worded = acknowledgment
   spec known = @coordinator.disagreements.keys()

@@ -11,7 +11,7 @@ import io
 import sockets
 import ./coordinator { Amendments }
 import ./journal
-import ./link
+import ./link { Finished }
 import ./plan
 import ./report
 import ./retries { Attempts, Patience, Timeout }
@@ -47,8 +47,9 @@ fn main() -> u8 {
       io.print_error(report.opening(start, history.is_resumed, Clock.monotonic()))
     }
 
-    (run, outcome, is_unsaved) = link.run(chosen, start, history, patience.timeout, signals)
-    io.print_error(report.account(chosen, run, outcome, is_unsaved))
+    Finished { coordinator, outcome, is_unsaved } =
+      link.run(chosen, start, history, patience.timeout, signals)
+    io.print_error(report.account(chosen, coordinator, outcome, is_unsaved))
     report.exit_code(outcome, is_unsaved)
   })
 }

@@ -24,18 +24,18 @@ table headline(outcome: Outcome) -> Str {
   :ended(:short)         => "short: the batch has no carton that either robot needs next"
   :halted(:stopped)      => "stopped: every move that was underway has finished"
   :halted(:disconnected) => "disconnected: the link to the equipment was lost"
+  :halted(:unsaved)      => "unsaved: the state file can't be written"
   :halted(:contradicted) => "contradicted: the scanner's reports disagree"
   :unconfirmed           => "unconfirmed: check by hand whether these moves were made"
 }
 
-const unsaved = "unsaved: the state file can't be written"
-
 pub table exit_code(outcome: Outcome, is_unsaved: Bool) -> u8 {
-  _                                 | true                                 => 3
-  :ended(:complete)                 | false                                => 0
-  :ended(:jammed) or :ended(:short) | false                                => 1
-  :halted(:disconnected) or :halted(:contradicted) or :unconfirmed | false => 3
-  :halted(:stopped)                 | false                                => 4
+  _                                      | true       => 3
+  :ended(:complete)                      | false      => 0
+  :ended(:jammed) or :ended(:short)      | false      => 1
+  :halted(:disconnected) or :halted(:unsaved) | false => 3
+  :halted(:contradicted) or :unconfirmed | false      => 3
+  :halted(:stopped)                      | false      => 4
 }
 
 pub fn account(plan: Plan, run: Coordinator, outcome: Outcome, is_unsaved: Bool) -> Text {
@@ -57,7 +57,7 @@ pub fn account(plan: Plan, run: Coordinator, outcome: Outcome, is_unsaved: Bool)
   }
 
   for disagreement in run.disagreements { lines.push("  {disagreement_line(disagreement)}") }
-  if is_unsaved { lines.push(unsaved) }
+  if is_unsaved { lines.push(headline(:halted(:unsaved))) }
 
   doubtful = run.doubtful_cartons()
   for robot in Robot.all { lines.push(pallet_line(jobs, doubtful, robot)) }
