@@ -6,11 +6,11 @@ import streams
 import system
 import tasks
 import ./coordinator {
-  Coordinator, Outcome, has_seen_moves_through, is_batch_on_record, is_outcome_of,
+  Coordinator, Outcome, has_same_record, has_seen_moves_through, is_batch_on_record, is_outcome_of,
 }
 import ./jobs { Job, Jobs }
 import ./journal { Journal }
-import ./messages
+import ./messages { is_in_plan }
 import ./plan { Plan }
 
 // How much input is read before acting, if it never lets up. Without a limit, a scanner that
@@ -34,6 +34,11 @@ type Link {
   claim if @journal.has_failed { @coordinator.halt is not none }
   claim @coordinator.jobs.line.plan == @plan
   claim every method { @plan == old @plan }
+
+  // Disagreements are only ever added, so counting them shows whether there's a new one.
+  claim every method {
+    (old @coordinator).disagreements.keys().is_prefix_of(@coordinator.disagreements.keys())
+  }
 
 // A run that's over.
 pub data Finished {
@@ -96,7 +101,7 @@ fn Link.run_to_end(edit self, signals: sockets.SignalQueue) -> Outcome {
 
   // Nothing is started, repeated or given up until the input that's waiting has been heard.
   claim before Link.send_due(_, _, _) {
-    Link.listen.calls.size == Link.send_due.calls.size + Link.may_still_send.calls.size + 1
+    Link.listen.calls.size == Link.send_due.calls.size + Link.listen_before_sending.calls.size + 1
       and last Link.listen returned :caught_up | :flooded
   }
 
@@ -104,7 +109,8 @@ fn Link.run_to_end(edit self, signals: sockets.SignalQueue) -> Outcome {
   loop {
     invariant if messages.parse returned some(:stop) { @coordinator.halt is not none }
     invariant if sockets.SignalQueue.next returned some(_) { @coordinator.halt is not none }
-    invariant Link.listen.calls.size == Link.send_due.calls.size + Link.may_still_send.calls.size
+    invariant Link.listen.calls.size
+      == Link.send_due.calls.size + Link.listen_before_sending.calls.size
 
     input = @listen(signals, wait, unsent: [])
     @check_signals(signals)
@@ -119,6 +125,10 @@ fn Link.run_to_end(edit self, signals: sockets.SignalQueue) -> Outcome {
   }
 }
 
+spec fn was_told_to_stop() -> Bool {
+  messages.parse returned some(:stop) or sockets.SignalQueue.next returned some(_)
+}
+
 // In a flood, listening ends by handling input, and a signal may have come meanwhile.
 fn Link.check_signals(edit self, signals: sockets.SignalQueue) {
   if signals.next(0s) is not none { @coordinator.halt_for(:stopped) }
@@ -126,11 +136,7 @@ fn Link.check_signals(edit self, signals: sockets.SignalQueue) {
 
 // Waits for input or a signal, and then handles input until no more is waiting.
 fn Link.listen(edit self, signals: sockets.SignalQueue, wait: Duration, unsent: [Job]) -> Input {
-  claim if old @coordinator.halt is not none
-      or messages.parse returned some(:stop)
-      or sockets.SignalQueue.next returned some(_) {
-    @coordinator.halt is not none
-  }
+  claim if old @coordinator.halt is not none or was_told_to_stop() { @coordinator.halt is not none }
 
   claim match result {
     :caught_up => last Stdin.read returned :timed_out | :canceled
@@ -194,35 +200,38 @@ fn Link.receive(edit self, take chunk: List<u8>, unsent: [Job]) {
   }
 }
 
-// Returns whether a save held it up, in which case there may be more to do already.
+// Sends all that's due, once what it rests on is saved. Returns whether a save held it up, in which
+// case there may be more to do already.
 fn Link.send_due(edit self, signals: sockets.SignalQueue, now: MonotonicTime) -> Bool {
   claim if old @coordinator.halt is not none {
     @coordinator.halt is not none and Jobs.start never called
   }
 
-  claim if messages.parse returned some(:stop) or sockets.SignalQueue.next returned some(_) {
-    @coordinator.halt is not none
+  claim if was_told_to_stop() { @coordinator.halt is not none }
+  claim Link.listen.calls.size == Link.listen_before_sending.calls.size
+
+  // All that's written goes through one `send`.
+  claim Link.send.calls.size == 1 and Link.write.calls.size == 1
+
+  // It gets any acknowledgment that's owed. That's worded when all is saved, and is out of date
+  // just if the scanner has gone back on anything since.
+  claim before Link.acknowledgment_for(_, is_owed) { is_owed == old @owes_acknowledgment }
+  claim before Link.send(link, sent, _, _) {
+    any Link.acknowledgment_for(saved, _) returned worded {
+      has_news = link.coordinator.disagreements.keys() != saved.coordinator.disagreements.keys()
+      sent == worded and if sent is some(seen) { seen.is_out_of_date(link.coordinator) == has_news }
+    }
   }
 
-  claim Link.listen.calls.size == Link.may_still_send.calls.size
+  // It gets each job that was repeated, or started and not withdrawn.
+  claim Coordinator.start_moves.calls.size == 1 and Coordinator.repeat_overdue.calls.size == 1
+  claim before Link.send(_, _, sent, _) {
+    any Coordinator.repeat_overdue returned repeated { sent == repeated }
+  }
 
-  // What's written is any acknowledgment that's owed, and then one command for each job that was
-  // repeated, or started and not withdrawn. An acknowledgment is worded when all is saved, and is
-  // only written if the scanner hasn't gone back on anything since.
-  claim Link.write.calls.size == 1
-  claim before Link.acknowledgment_for(_, is_owed) { is_owed == old @owes_acknowledgment }
-  claim before Link.write(link, output) {
-    any Link.acknowledgment_for(saved, _) returned acknowledged {
-      is_still_true =
-        link.coordinator.disagreements.keys() == saved.coordinator.disagreements.keys()
-      any Coordinator.repeat_overdue returned repeated {
-        any Coordinator.start_moves returned started {
-          output
-            == (if is_still_true { acknowledged } else { "" })
-              + messages.commands(link.plan, repeated)
-              + messages.commands(link.plan, if Coordinator.withdraw called { [] } else { started })
-        }
-      }
+  claim before Link.send(_, _, _, sent) {
+    any Coordinator.start_moves returned started {
+      sent == if Coordinator.withdraw called { [] } else { started }
     }
   }
 
@@ -231,47 +240,135 @@ fn Link.send_due(edit self, signals: sockets.SignalQueue, now: MonotonicTime) ->
   }
 
   // New moves are saved first, and aren't sent if that fails or a stop comes meanwhile.
-  claim before Journal.save(_) {
-    any Coordinator.start_moves returned started {
-      started.is_empty()
-        or any Journal.note(_, entry) returned _ {
-          entry is :started(moves) and moves == started.map(job => job.move)
-        }
-    }
+  claim before Link.save(_, saving) {
+    any Coordinator.start_moves returned started { saving == started }
   }
 
-  claim before Link.write(link, _) {
-    Journal.save called
-      and any Coordinator.start_moves returned started {
-        started.is_empty() or Coordinator.withdraw called or link.coordinator.halt is none
-      }
+  claim before Link.send(link, _, _, sent) {
+    Link.save returned _ and (sent.is_empty() or link.coordinator.halt is none)
   }
 
-  claim Coordinator.start_moves.calls.size == 1 and Coordinator.repeat_overdue.calls.size == 1
+  claim never uses Journal.save except [Link.save]
 
   repeated = @coordinator.repeat_overdue(now)
   var started = @coordinator.start_moves(now)
-  if not started.is_empty() { @journal.note(:started(started.map(job => job.move))) }
-  is_held_up = @journal.is_behind()
-  @journal.save()
-  if @journal.has_failed { @coordinator.halt_for(:unsaved) }
-  var acknowledgment = @acknowledgment_for(replace(edit @owes_acknowledgment, false))
-  spec worded = acknowledgment
-  spec known = @coordinator.disagreements.keys()
-  if is_held_up {
-    if not started.is_empty() and not @may_still_send(signals, started) {
-      @coordinator.withdraw(replace(edit started, []))
-      @journal.note(:withdrawn)
-
-      // A disagreement that has just been heard isn't saved, and a `seen` would end its repeats.
-      if @coordinator.halt == :contradicted { acknowledgment = "" }
-    }
-
-    @coordinator.restart_timers(repeated + started, Clock.monotonic())
+  is_held_up = @save(started)
+  acknowledgment = @acknowledgment_for(replace(edit @owes_acknowledgment, false))
+  spec saved = @coordinator.disagreements
+  if is_held_up { @catch_up_after_save(signals, repeated, edit started) }
+  prove if acknowledgment is some(seen) {
+    seen.is_out_of_date(@coordinator) == (@coordinator.disagreements.keys() != saved.keys())
   }
 
-  prove acknowledgment == if @coordinator.disagreements.keys() == known { worded } else { "" }
-  @write(acknowledgment + messages.commands(@plan, repeated) + messages.commands(@plan, started))
+  @send(acknowledgment, repeated, started)
+  is_held_up
+}
+
+// Saves these new moves and all that has been heard. Returns whether there was anything to save.
+fn Link.save(edit self, started: [Job]) -> Bool {
+  claim Journal.save called and not @journal.is_behind()
+  claim before Journal.save(_) {
+    started.is_empty()
+      or any Journal.note(_, entry) returned _ {
+        entry is :started(moves) and moves == started.map(job => job.move)
+      }
+  }
+
+  claim has_same_record(@coordinator, old @coordinator)
+  claim result or @journal.has_failed == old @journal.has_failed
+  claim @coordinator.halt
+    == if @journal.has_failed { old @coordinator.halt else :unsaved } else { old @coordinator.halt }
+
+  if not started.is_empty() { @journal.note(:started(started.map(job => job.move))) }
+  was_behind = @journal.is_behind()
+  @journal.save()
+  if @journal.has_failed { @coordinator.halt_for(:unsaved) }
+  was_behind
+}
+
+// A `seen` line, and how many disagreements had been saved when it was worded.
+data Acknowledgment { line: Text, saved_disagreements: Size }
+
+// A disagreement that has been heard since isn't saved, and a `seen` would end its repeats.
+fn Acknowledgment.is_out_of_date(self, run: Coordinator) -> Bool {
+  run.disagreements.size > @saved_disagreements
+}
+
+fn Link.acknowledgment_for(self, is_owed: Bool) -> Acknowledgment? {
+  // Nothing is acknowledged unless all that has been heard is saved.
+  proved require not @journal.is_behind()
+  claim (result is none) == (not is_owed or @journal.has_failed)
+
+  // It covers what's on record, and no report that was refused.
+  claim if result is some(seen) {
+    scanned = @coordinator.jobs.line.scanned.size
+    seen.line == if is_batch_on_record(@coordinator) { "seen all\n" } else { "seen {scanned}\n" }
+  }
+
+  claim if result is some(seen) { seen.saved_disagreements == @coordinator.disagreements.size }
+
+  if not is_owed or @journal.has_failed { return none }
+  scanned = @coordinator.jobs.line.scanned.size
+  Acknowledgment {
+    line: "{messages.acknowledgment(scanned, @coordinator.can_acknowledge_all())}\n",
+    saved_disagreements: @coordinator.disagreements.size,
+  }
+}
+
+// A save can take any time. If the run has been halted by the end of it, the new moves are taken
+// back. Each command that's still to be sent gets its whole timeout.
+fn Link.catch_up_after_save(
+  edit self,
+  signals: sockets.SignalQueue,
+  repeated: [Job],
+  edit started: List<Job>,
+) {
+  claim started == if Coordinator.withdraw called { [] } else { old started }
+  claim started.is_empty() or @coordinator.halt is none
+  claim before Coordinator.withdraw(_, unsent) { unsent == old started }
+  claim Link.listen.calls.size == Link.listen_before_sending.calls.size
+  claim if old @coordinator.halt is not none or was_told_to_stop() { @coordinator.halt is not none }
+
+  if not started.is_empty() {
+    @listen_before_sending(signals, started)
+    if @coordinator.halt is not none {
+      @coordinator.withdraw(replace(edit started, []))
+      @journal.note(:withdrawn)
+    }
+  }
+
+  @coordinator.restart_timers(repeated + started, Clock.monotonic())
+}
+
+// Handles the input and the signals that are waiting, either of which may halt the run.
+fn Link.listen_before_sending(edit self, signals: sockets.SignalQueue, unsent: [Job]) {
+  claim Link.listen.calls.size == 1
+  claim if old @coordinator.halt is not none or was_told_to_stop() { @coordinator.halt is not none }
+
+  if @listen(signals, 0s, unsent) == :ended { @coordinator.halt_for(:disconnected) }
+  @check_signals(signals)
+}
+
+fn Link.send(edit self, acknowledgment: Acknowledgment?, repeated: [Job], started: [Job]) {
+  proved require every job in repeated { is_in_plan(@plan, job) }
+  proved require every job in started { is_in_plan(@plan, job) }
+  claim if old @coordinator.halt is not none { @coordinator.halt is not none }
+
+  // What's written is the acknowledgment, unless it's out of date, and then each job's command.
+  claim Link.write.calls.size == 1
+  claim before Link.write(_, output) {
+    first_line = match acknowledgment {
+      some(seen) if not seen.is_out_of_date(old @coordinator) => seen.line
+      else => ""
+    }
+
+    output
+      == first_line + messages.commands(old @plan, repeated) + messages.commands(old @plan, started)
+  }
+
+  var output = ""
+  if acknowledgment is some(seen) and not seen.is_out_of_date(@coordinator) { output += seen.line }
+  @write(output + messages.commands(@plan, repeated) + messages.commands(@plan, started))
 
   // This comes last, so that a stalled log can't put off a new move until after a stop.
   if @can_write {
@@ -279,39 +376,6 @@ fn Link.send_due(edit self, signals: sockets.SignalQueue, now: MonotonicTime) ->
       Log.line("move {job.number} isn't confirmed, so asking again")
     }
   }
-
-  is_held_up
-}
-
-// A save can take any time, and a stop that comes meanwhile has to hold back the new moves.
-fn Link.may_still_send(edit self, signals: sockets.SignalQueue, unsent: [Job]) -> Bool {
-  claim result == (@coordinator.halt is none)
-  claim Link.listen.calls.size == 1
-  claim if old @coordinator.halt is not none
-      or messages.parse returned some(:stop)
-      or sockets.SignalQueue.next returned some(_) {
-    @coordinator.halt is not none
-  }
-
-  if @listen(signals, 0s, unsent) == :ended { @coordinator.halt_for(:disconnected) }
-  @check_signals(signals)
-  @coordinator.halt is none
-}
-
-fn Link.acknowledgment_for(self, is_owed: Bool) -> Text {
-  // Nothing is acknowledged unless all that has been heard is saved.
-  proved require not @journal.is_behind()
-  claim result.is_empty() == (not is_owed or @journal.has_failed)
-
-  // It covers what's on record, and no report that was refused.
-  claim if not result.is_empty() {
-    scanned = @coordinator.jobs.line.scanned.size
-    result == if is_batch_on_record(@coordinator) { "seen all\n" } else { "seen {scanned}\n" }
-  }
-
-  if not is_owed or @journal.has_failed { return "" }
-  scanned = @coordinator.jobs.line.scanned.size
-  "{messages.acknowledgment(scanned, @coordinator.can_acknowledge_all())}\n"
 }
 
 // After a write fails, the moves underway still get their time to be confirmed. Nothing more is
