@@ -1,5 +1,11 @@
 // One run, from the first carton to its outcome. It's given messages and the time, and uses no
 // ports. Handle all the messages that have come, and then call `repeat_overdue` and `start_moves`.
+//
+// A run's *record* is all that carries over a restart: the cartons' places, the moves underway, the
+// batch's size, the disagreements and the count of diversions. Its timers and halt aren't part of
+// it.
+part scanner_reports
+
 import ./dispatch { Conditions, Decision, is_at_standstill, is_harmless, is_waiting_for_scanner }
 import ./endings { Ending, is_stacked, is_true_of }
 import ./jam
@@ -16,12 +22,6 @@ pub type Halt =
   | disconnected  // The equipment can't be reached.
   | unsaved       // A save has failed, so a resumed run wouldn't know of a new move.
   | contradicted  // The scanner's reports disagree, so a carton may not be what it's taken for.
-
-// A report from the scanner that doesn't fit the record. `was` is what's on record.
-pub type Disagreement =
-  | product(carton: Size, was: Product, then: Text)
-  | batch_size(was: Size, then: Size)
-  | outside_batch(carton: Size)
 
 // What the operator has done since the last run ended.
 pub data Amendments {
@@ -78,43 +78,6 @@ pub fn Coordinator.new(plan: Plan, patience: Patience) -> Coordinator {
   }
 }
 
-// Whether the scanner reports a carton outside the batch, or goes back on what it has said. A
-// lifted carton's product no longer matters.
-spec fn is_contradiction(run: Coordinator, message: Message) -> Bool {
-  scanned = run.jobs.line.scanned
-  match message {
-    :carton(number, product) => number < 1
-      or number > (run.batch_size else number)
-      or scanned.any(carton => {
-        carton.number == number
-          and carton.product != product
-          and not run.jobs.line.lifted.has(carton)
-      })
-    :end(total) =>
-      scanned.any(carton => carton.number > total) or total != (run.batch_size else total)
-    :done(_) | :stop => false
-  }
-}
-
-// What the operator is told of a message, if it's a contradiction.
-spec fn disagreement_in(run: Coordinator, message: Message) -> Disagreement? {
-  scanned = run.jobs.line.scanned
-  match message {
-    :carton(number, product) => if 1 <= number <= scanned.size {
-      :product(number, scanned[number - 1].product, product)
-    } else {
-      :outside_batch(number)
-    }
-    :end(total) => if run.batch_size is some(size) {
-      :batch_size(size, total)
-    } else {
-      :outside_batch(scanned.size)
-    }
-    :done(_) | :stop => none
-  }
-}
-
-// Whether two runs agree on all that carries over a restart.
 pub spec fn has_same_record(run: Coordinator, other: Coordinator) -> Bool {
   run.jobs == other.jobs
     and run.batch_size == other.batch_size
@@ -130,7 +93,7 @@ pub fn Coordinator.receive(edit self, message: Message, now: MonotonicTime) -> i
   claim @jobs.started == old @jobs.started
   claim if message is :stop or old @halt is not none { @halt is not none }
 
-  // Only a stop or a contradiction halts a run, and a contradiction leaves the record as it was.
+  // Only a stop or a contradiction halts a run.
   spec is_refused = is_contradiction(old self, message)
   claim if is_refused {
     @halt == :contradicted
@@ -150,10 +113,12 @@ pub fn Coordinator.receive(edit self, message: Message, now: MonotonicTime) -> i
     @disagreements.keys() == noted
   }
 
+  // The batch's size comes only from an `end` that contradicts nothing.
   claim @batch_size
     == if message is :end(total) and not is_refused { total } else { old @batch_size }
 
-  // The record changes for the next carton and for a job underway, and for nothing else.
+  // The cartons and the moves change for the next carton and for a job underway, and for nothing
+  // else. So a contradiction adds its disagreement to the record, and no more.
   claim match message {
     :carton(number, product)
       if not is_refused
@@ -188,42 +153,6 @@ pub fn Coordinator.halt_for(edit self, reason: Halt) {
   claim @halt == (old @halt else reason)
 
   if @halt is none { @halt = reason }
-}
-
-// The operator always has to hear of a contradiction, so it replaces any other reason to halt.
-fn Coordinator.halt_over(edit self, take disagreement: Disagreement) -> Bool {
-  @halt = :contradicted
-  @disagreements.put(disagreement)
-}
-
-// A report that skips a number is dropped, since an earlier one was lost. The scanner repeats both.
-fn Coordinator.record_carton(edit self, number: Size, product: Text) -> Bool {
-  scanned = @jobs.line.scanned.size
-  if number == 0 or (@batch_size is some(total) and number > total) {
-    @halt_over(:outside_batch(number))
-  } else if number <= scanned {
-    was = @jobs.line.scanned[number - 1].product
-    was != product
-      and not @jobs.line.is_lifted(number)
-      and @halt_over(:product(number, was, product))
-  } else if number == scanned + 1 and Product.of(product) is some(word) {
-    @jobs.scan(word)
-    true
-  } else {
-    false
-  }
-}
-
-fn Coordinator.record_end(edit self, total: Size) -> Bool {
-  scanned = @jobs.line.scanned.size
-  if @batch_size is some(was) {
-    was != total and @halt_over(:batch_size(was, total))
-  } else if total < scanned {
-    @halt_over(:outside_batch(scanned))
-  } else {
-    @batch_size = total
-    true
-  }
 }
 
 fn Coordinator.record_done(edit self, number: Int, now: MonotonicTime) -> Bool {
@@ -314,63 +243,6 @@ pub fn Coordinator.resume(take self, amendments: Amendments, now: MonotonicTime)
   halt: Halt? = if disagreements.is_empty() { none } else { :contradicted }
   back_at = List.filled(jobs.line.recirculation.cartons.size, now + travel_time)
   Coordinator { jobs, halt, diversions, batch_size, disagreements, retries, travel_time, back_at }
-}
-
-spec fn is_still_open(disagreement: Disagreement, amendments: Amendments) -> Bool {
-  if disagreement is :product(carton, _, _) {
-    not amendments.lifted.has(carton)
-  } else {
-    not amendments.has_more
-  }
-}
-
-fn Amendments.unsettled(self, heard: Set<Disagreement>) -> Set<Disagreement> {
-  claim result.keys() == heard.keys().filter(each => is_still_open(each, self))
-
-  var left = Set<Disagreement>()
-  for index, disagreement in heard.keys() {
-    invariant left.keys() == heard.keys()[..index].filter(each => is_still_open(each, self))
-
-    is_settled = match disagreement {
-      :product(carton, _, _) => @lifted.has(carton)
-      :batch_size(_, _) | :outside_batch(_) => @has_more
-    }
-
-    if not is_settled { left.add(disagreement) }
-  }
-
-  left
-}
-
-pub fn Coordinator.has_whole_batch(self) -> Bool { @batch_size == @jobs.line.scanned.size }
-
-// A report that disagreed about the batch's size isn't on record, so the scanner has to keep it.
-pub fn Coordinator.can_acknowledge_all(self) -> Bool {
-  @has_whole_batch() and @disagreements.all(each => each is :product(_, _, _))
-}
-
-// Whether the record has the batch's end and every carton up to it, and the scanner has told of no
-// other end or carton. Only then may it stop repeating everything.
-pub spec fn is_batch_on_record(run: Coordinator) -> Bool {
-  run.batch_size == run.jobs.line.scanned.size and every disagreement in run.disagreements {
-    disagreement is not (:batch_size(_, _) | :outside_batch(_))
-  }
-}
-
-// The numbers of the cartons whose product the scanner has changed.
-pub fn Coordinator.doubtful_cartons(self) -> Set<Size> {
-  claim every number: Size {
-    result.has(number) == any disagreement in @disagreements {
-      disagreement is :product(carton, _, _) and carton == number
-    }
-  }
-
-  var doubtful = Set<Size>()
-  for disagreement in @disagreements {
-    if disagreement is :product(carton, _, _) { doubtful.add(carton) }
-  }
-
-  doubtful
 }
 
 // Returns the jobs whose commands have to be sent again.
