@@ -4,7 +4,7 @@ import ./plan { Plan, Product, listed_products }
 
 // What the equipment can say.
 pub type Message =
-  | carton(number: Size, product: Text)  // A correction may have several words.
+  | carton(number: Size, product: Text)  // `sighting` says when this may be several words.
   | end(total: Size)
   | done(job: Size)
   | stop
@@ -22,11 +22,26 @@ pub fn parse(line: [u8], scanned: Size) -> Message? {
   }
 }
 
-// A product is one word, so several can only say that a carton isn't what it was taken for.
 fn parse_carton(number: Size, words: [Str], scanned: Size) -> Message? {
-  if words.size > 1 and not 1 <= number <= scanned { return none }
-  if words.any(word => Product.of(word) is none) { return none }
-  :carton(number, words.join(" "))
+  product = words.join(" ")
+  match take sighting(number, product, scanned) {
+    :first(word) => :carton(number, word)
+    :again if words.all(word => Product.of(word) is not none) => :carton(number, product)
+    :again | :unreadable => none
+  }
+}
+
+// What a report of a carton amounts to.
+pub type Sighting =
+  | first(Product)  // The carton isn't on record.
+  | again           // It's on record, so this is a repeat or a correction.
+  | unreadable
+
+// A product is one word. So several can say that a carton on record isn't what it was taken for,
+// but can't be the product of any other.
+pub fn sighting(number: Size, product: Str, scanned: Size) -> Sighting {
+  if 1 <= number <= scanned { return :again }
+  :first(Product.of(product) else return :unreadable)
 }
 
 fn parse_number(digits: Str) -> Size? { Size.of(try digits.parse_digits(10)) }

@@ -44,21 +44,27 @@ spec fn disagreement_in(run: Coordinator, message: Message) -> Disagreement? {
   }
 }
 
-// A report that skips a number is dropped, since an earlier one was lost. The scanner repeats both.
+// This and the next two return whether the record changed.
 fn Coordinator.record_carton(edit self, number: Size, product: Text) -> Bool {
-  scanned = @jobs.line.scanned.size
   if number == 0 or (@batch_size is some(total) and number > total) {
-    @halt_over(:outside_batch(number))
-  } else if number <= scanned {
-    was = @jobs.line.scanned[number - 1].product
-    was != product
-      and not @jobs.line.is_lifted(number)
-      and @halt_over(:product(number, was, product))
-  } else if number == scanned + 1 and Product.of(product) is some(word) {
-    @jobs.scan(word)
-    true
-  } else {
-    false
+    return @halt_over(:outside_batch(number))
+  }
+
+  scanned = @jobs.line.scanned.size
+  match messages.sighting(number, product, scanned) {
+    :again => {
+      was = @jobs.line.scanned[number - 1].product
+      was != product
+        and not @jobs.line.is_lifted(number)
+        and @halt_over(:product(number, was, product))
+    }
+    :first(word) => {
+      // If this skips a number, an earlier report was lost, and the scanner will repeat both.
+      is_next = number == scanned + 1
+      if is_next { @jobs.scan(word) }
+      is_next
+    }
+    :unreadable => false
   }
 }
 
