@@ -149,8 +149,7 @@ pub fn Coordinator.receive(edit self, message: Message, now: MonotonicTime) -> i
 // The first reason stands.
 pub fn Coordinator.halt_for(edit self, reason: Halt) {
   proved require reason != :contradicted
-  claim @halt is not none and @jobs == old @jobs
-  claim @halt == (old @halt else reason)
+  claim @halt == (old @halt else reason) and @jobs == old @jobs
 
   if @halt is none { @halt = reason }
 }
@@ -249,7 +248,6 @@ pub fn Coordinator.resume(take self, amendments: Amendments, now: MonotonicTime)
 pub fn Coordinator.repeat_overdue(edit self, now: MonotonicTime) -> List<Job> {
   // A timeout only ever repeats a job as it was, under the same number.
   claim result == @jobs.underway.filter(job => is_due_again(old @retries, job.number, now))
-  claim every job in result { @jobs.underway.has(job) }
   claim every number: Int { is_expired(old @retries, number, now, @retries) }
   claim @jobs == old @jobs and @halt == old @halt
 
