@@ -39,8 +39,9 @@ pub spec fn is_unstacked(before: Pallet, numbers: [Int], after: Pallet) -> Bool 
   }
 }
 
-// Records that the operator has taken these cartons off, in any order. Lifting one again changes
-// nothing. A failure may leave some of them lifted, so the start is then refused as a whole.
+// Records that the operator has taken these cartons off, wherever they were and in any order.
+// Lifting one again changes nothing. A failure may leave some of them lifted, so the start is then
+// refused as a whole.
 pub fn Jobs.lift(edit self, numbers: [Int]) {
   claim fails == numbers.any(number => not can_lift(old self, number, numbers))
   claim @underway == old @underway and @started == old @started
@@ -57,13 +58,13 @@ pub fn Jobs.lift(edit self, numbers: [Int]) {
       and is_unstacked(old @line.pallet_b, numbers, @line.pallet_b)
   }
 
-  @unstack(:a, numbers)
-  @unstack(:b, numbers)
+  @lift_off_pallet(:a, numbers)
+  @lift_off_pallet(:b, numbers)
 
   // What's left to refuse is just what `can_lift` rules out.
   spec unstacked = self
   prove every number: Int {
-    can_lift(old self, number, numbers) == can_lift_off_line(self, number)
+    can_lift(old self, number, numbers) == can_lift_off_conveyor(self, number)
   }
 
   prove every number: Int {
@@ -71,18 +72,19 @@ pub fn Jobs.lift(edit self, numbers: [Int]) {
   }
 
   for at, number in numbers {
-    invariant every each in numbers[..at] { can_lift_off_line(unstacked, each) }
+    invariant every each in numbers[..at] { can_lift_off_conveyor(unstacked, each) }
     invariant every other: Int {
       @line.is_lifted(other) == (numbers[..at].has(other) or unstacked.line.is_lifted(other))
     }
 
-    @lift_off_line(number)
+    if @obstacle_to_lifting(number) is some(obstacle) { fail CantLift { carton: number, obstacle } }
+    @lift_off_conveyor(number)
   }
 }
 
 // Takes these cartons off a pallet, from the top down, as far as that leaves no gap. A gap could
 // only be filled out of order, and a pick that's underway would leave one beneath it.
-fn Jobs.unstack(edit self, robot: Robot, numbers: [Int]) {
+fn Jobs.lift_off_pallet(edit self, robot: Robot, numbers: [Int]) {
   spec stacked = (old @line).pallet(robot).cartons
   claim @underway == old @underway and @started == old @started
   claim @line.scanned == old @line.scanned
@@ -113,31 +115,23 @@ fn Jobs.unstack(edit self, robot: Robot, numbers: [Int]) {
 
   if @is_busy(:robot(robot)) { return }
   while @line.pallet(robot).cartons.last() is some(top) and numbers.has(top.number) {
-    @line.unstack(robot)
+    @line.lift_off_pallet(robot)
   }
 }
 
-spec fn can_lift_off_line(jobs: Jobs, number: Int) -> Bool {
+spec fn can_lift_off_conveyor(jobs: Jobs, number: Int) -> Bool {
   jobs.line.scanned.any(carton => carton.number == number)
     and jobs.line.pallet_a.cartons.all(carton => carton.number != number)
     and jobs.line.pallet_b.cartons.all(carton => carton.number != number)
     and jobs.underway.all(job => job.move.carton.number != number)
 }
 
-// A carton that's still on a pallet is one that `unstack` couldn't take.
-fn Jobs.lift_off_line(edit self, number: Int) {
-  claim fails == not can_lift_off_line(old self, number)
-  claim @underway == old @underway and @started == old @started
-  claim @line.scanned == old @line.scanned
-  claim @line.pallet_a == old @line.pallet_a and @line.pallet_b == old @line.pallet_b
-  claim if fails or (old @line).is_lifted(number) { self == old self }
-  claim if succeeds {
-    every other: Int {
-      @line.is_lifted(other) == (other == number or (old @line).is_lifted(other))
-    }
-  }
+// Why a carton can't be lifted, once `lift_off_pallet` has taken all that it can. So a carton
+// that's still on a pallet has to stay there.
+fn Jobs.obstacle_to_lifting(self, number: Int) -> Obstacle? {
+  claim (result is none) == can_lift_off_conveyor(self, number)
 
-  prove every each in @line.pallet_a.cartons + @line.pallet_b.cartons + @line.lifted {
+  prove every each in @line.pallet_a.cartons + @line.pallet_b.cartons {
     @line.scanned.get(each.number - 1) == each
   }
 
@@ -145,21 +139,30 @@ fn Jobs.lift_off_line(edit self, number: Int) {
     @line.scanned.get(job.move.carton.number - 1) == job.move.carton
   }
 
-  if not 1 <= number <= @line.scanned.size {
-    fail CantLift { carton: number, obstacle: :unscanned }
-  }
-
+  if not 1 <= number <= @line.scanned.size { return :unscanned }
   carton = @line.scanned[number - 1]
   for robot in Robot.all {
     if @line.pallet(robot).cartons.has(carton) {
-      obstacle: Obstacle = if @is_busy(:robot(robot)) { :stacking } else { :covered }
-      fail CantLift { carton: number, obstacle }
+      return if @is_busy(:robot(robot)) { :stacking } else { :covered }
     }
   }
 
-  if @underway.any(job => job.move.carton == carton) {
-    fail CantLift { carton: number, obstacle: :moving }
+  if @underway.any(job => job.move.carton == carton) { :moving } else { none }
+}
+
+// Takes a carton off a lane, the loop or the infeed, unless it has been lifted already.
+fn Jobs.lift_off_conveyor(edit self, number: Int) {
+  proved require can_lift_off_conveyor(self, number)
+  claim @underway == old @underway and @started == old @started
+  claim @line.scanned == old @line.scanned
+  claim @line.pallet_a == old @line.pallet_a and @line.pallet_b == old @line.pallet_b
+  claim if (old @line).is_lifted(number) { self == old self }
+  claim every other: Int {
+    @line.is_lifted(other) == (other == number or (old @line).is_lifted(other))
   }
 
-  if not @line.lifted.has(carton) { @line.lift(carton) }
+  prove every each in @line.lifted { @line.scanned.get(each.number - 1) == each }
+
+  carton = @line.scanned[number - 1]
+  if not @line.lifted.has(carton) { @line.lift_off_conveyor(carton) }
 }

@@ -264,7 +264,7 @@ pub fn Line.is_on_a_pallet(self, carton: Carton) -> Bool {
 }
 
 // Records that the operator has taken a carton off a lane, the loop or the infeed.
-pub fn Line.lift(edit self, carton: Carton) {
+pub fn Line.lift_off_conveyor(edit self, carton: Carton) {
   proved require @scanned.has(carton) and not @is_on_a_pallet(carton) and not @lifted.has(carton)
   claim @lifted == old @lifted + [carton] and @scanned == old @scanned
   claim @pallet_a == old @pallet_a and @pallet_b == old @pallet_b
@@ -283,7 +283,7 @@ pub fn Line.lift(edit self, carton: Carton) {
 }
 
 // Records that the operator has taken off the carton that a robot stacked last.
-pub fn Line.unstack(edit self, robot: Robot) {
+pub fn Line.lift_off_pallet(edit self, robot: Robot) {
   proved require @pallet(robot).cartons.size > 0
 
   spec stacked = (old self).pallet(robot).cartons

@@ -31,7 +31,7 @@ test "a robot only takes a front carton, for the next position in its order" {
 
 test "those behind a lifted carton close up, wherever it was" {
   var line = line_of(plan_of([3], 3, "", ""), ["xxx"], recirculating: "xxx", infeed: "xxx")
-  for number in [8, 1, 5] { line.lift(line.scanned[number - 1]) }
+  for number in [8, 1, 5] { line.lift_off_conveyor(line.scanned[number - 1]) }
   expect numbers(line.recirculation.cartons) == [2, 3] and numbers(line.lanes[0].cartons) == [4, 6]
   expect numbers(line.infeed) == [7, 9] and numbers(line.lifted) == [8, 1, 5]
 }
