@@ -1,96 +1,16 @@
-// Keeps a run's history in its state file, and starts a run from the history that's there.
+// Adds a run's history to its state file. Entries are noted as they happen, and saved together.
 import bytes
-import io
-import ./coordinator { Amendments, Coordinator }
 import ./history { Entry }
-import ./jobs { CantLift }
-import ./plan { Plan }
-import ./retries { Patience }
 import ./state_file { StateFile }
 
 // With no file, it keeps nothing.
-pub type Journal {
-  file: StateFile?,
-  pub readonly is_resumed: Bool = false,
-  pub readonly has_failed: Bool = false,
-  unsaved: List<u8> = [],
-}
+pub type Journal { file: StateFile?, pub readonly has_failed: Bool = false, unsaved: List<u8> = [] }
   claim @unsaved.is_empty() or (@file is not none and not @has_failed)
 
-pub type Refusal =
-  | not_a_state_file
-  | damaged
-  | in_use
-  | unwritable(io.Error)
-  | other_plan
-  | nothing_to_resume
-  | cant_lift(CantLift)
+pub fn Journal.new(take file: StateFile?) -> Journal {
+  claim not result.has_failed
 
-pub Refusal is Shown {
-  fn text(self) -> LogLine {
-    match self {
-      :not_a_state_file => "the file given to --state isn't a state file"
-      :damaged => "the state file is damaged"
-      :in_use => "the state file is in use by another run"
-      :unwritable(e) => "the state file can't be written: {e}"
-      :other_plan => "the plan differs from the saved run's"
-      :nothing_to_resume => "--lift and --more need a saved run to resume"
-      :cant_lift(e) => "carton {e.carton} can't be lifted: {e.obstacle.message}"
-    }
-  }
-}
-
-pub fn begin(
-  path: Path?,
-  plan: Plan,
-  patience: Patience,
-  amendments: Amendments,
-) -> (Coordinator, Journal) fails Refusal {
-  claim if succeeds { result.0.jobs.line.plan == plan and not result.1.has_failed }
-
-  if path is none and amendments != Amendments {} { fail Refusal.nothing_to_resume }
-  state = path else return (Coordinator(plan, patience), Journal { file: none })
-  begin_from(state, plan, patience, amendments) catch e {
-    fail match e {
-      Refusal(refusal) => refusal
-      CantLift(why) => Refusal.cant_lift(why)
-      state_file.Flaw(:not_a_state_file) => Refusal.not_a_state_file
-      state_file.Flaw(:damaged) | history.Mismatch(:impossible) => Refusal.damaged
-      history.Mismatch(:other_plan) => Refusal.other_plan
-      io.Error(error) if error.reason == :busy => Refusal.in_use
-      io.Error(error) => Refusal.unwritable(error)
-    }
-  }
-}
-
-fn begin_from(
-  path: Path,
-  plan: Plan,
-  patience: Patience,
-  amendments: Amendments,
-) -> (Coordinator, Journal) {
-  claim if succeeds { result.0.jobs.line.plan == plan and not result.1.has_failed }
-
-  // The amendments are saved before the run begins, and only once they've all been accepted.
-  claim if succeeds and amendments != Amendments {} { StateFile.add returned _ }
-  claim before StateFile.add(_, _) { history.replay returned _ and Coordinator.resume returned _ }
-
-  is_resumed = io.exists(path)
-  if not is_resumed {
-    if amendments != Amendments {} { fail Refusal.nothing_to_resume }
-    state_file.create(path, bytes.encode(Entry.began(plan)))
-  }
-
-  (opened, saved) = state_file.open(path)
-  entries = history.decode(saved) else fail state_file.Flaw.damaged
-  now = Clock.monotonic()
-  run = history.replay(entries, plan, patience, now).resume(amendments, now)
-
-  var file = opened
-  if is_resumed { file.add(bytes.encode(Entry.resumed(amendments))) }
-
-  // The timers start again here, since all that may have taken a while.
-  (run.resume(Amendments {}, Clock.monotonic()), Journal { file, is_resumed })
+  Journal { file }
 }
 
 pub fn Journal.note(edit self, entry: Entry) {

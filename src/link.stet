@@ -12,6 +12,7 @@ import ./jobs { Job, Jobs }
 import ./journal { Journal }
 import ./messages { is_in_plan }
 import ./plan { Plan }
+import ./startup { Start, is_ready }
 
 // How much input is read before acting, if it never lets up. Without a limit, a scanner that
 // repeats itself as fast as it can would never get the `seen` that quiets it.
@@ -51,12 +52,11 @@ pub data Finished {
 
 pub fn run(
   plan: Plan,
-  take start: Coordinator,
-  take history: Journal,
+  take start: Start,
   write_timeout: Duration,
   signals: sockets.SignalQueue,
 ) -> Finished {
-  proved require start.jobs.line.plan == plan and not history.has_failed
+  proved require is_ready(start, plan)
   claim result.coordinator.jobs.line.plan == plan
     and is_outcome_of(result.outcome, result.coordinator)
 
@@ -71,15 +71,17 @@ pub fn run(
   claim never uses Stdout except [Link.write]
   claim never uses Link.write except [Link.send_due]
 
+  Start { kind, coordinator, journal } = take start
+
   // It doesn't listen, since the scanner may have gone on to another batch.
-  if history.is_resumed and start.is_complete(Clock.monotonic()) {
-    return Finished { coordinator: start, outcome: :ended(:complete), is_unsaved: false }
+  if kind == :already_complete {
+    return Finished { coordinator, outcome: :ended(:complete), is_unsaved: false }
   }
 
   var link = Link {
     plan,
-    coordinator: start,
-    journal: history,
+    coordinator,
+    journal,
     write_timeout,
     lines: streams.LineReader.new(system.no_limit),
   }

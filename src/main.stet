@@ -10,11 +10,11 @@ import cli
 import io
 import sockets
 import ./coordinator { Amendments }
-import ./journal
 import ./link { Finished }
 import ./plan
 import ./report
 import ./retries { Attempts, Patience, Timeout }
+import ./startup
 
 // Directs conveyor lanes and two stacking robots.
 data Options {
@@ -39,16 +39,14 @@ fn main() -> u8 {
   patience = Patience { timeout: options.timeout, attempts: options.attempts }
   amendments = Amendments { lifted: options.lift, has_more: options.more }
   sockets.receive_signals([:int, :term, :hup], signals => {
-    (start, history) = journal.begin(options.state?.path(), chosen, patience, amendments) catch e {
+    start = startup.begin(options.state?.path(), chosen, patience, amendments) catch e {
       return io.report(2, "palletizer: can't start: {e}")
     }
 
-    if options.state is not none {
-      io.print_error(report.opening(start, history.is_resumed, Clock.monotonic()))
-    }
+    if report.opening(start) is some(line) { io.print_error(line) }
 
     Finished { coordinator, outcome, is_unsaved } =
-      link.run(chosen, start, history, patience.timeout, signals)
+      link.run(chosen, start, patience.timeout, signals)
     io.print_error(report.account(chosen, coordinator, outcome, is_unsaved))
     report.exit_code(outcome, is_unsaved)
   })

@@ -4,18 +4,20 @@ import ./jobs { Jobs }
 import ./line { Carton }
 import ./messages
 import ./plan { Plan, Robot }
+import ./startup { Start }
 
 // The first line of a run with a state file, which shows if that's not the file that was meant.
-pub fn opening(run: Coordinator, is_resumed: Bool, now: MonotonicTime) -> Text {
-  if not is_resumed {
-    return "new run: the line and the pallets are taken to be empty"
+pub fn opening(start: Start) -> Text? {
+  match start.kind {
+    :without_state_file => none
+    :new => "new run: the line and the pallets are taken to be empty"
+    :already_complete => "resumed run: already complete, so nothing is moved"
+    :resumed => {
+      line = start.coordinator.jobs.line
+      stacked = line.pallet_a.cartons.size + line.pallet_b.cartons.size
+      "resumed run: {line.scanned.size} scanned, {stacked} stacked"
+    }
   }
-
-  if run.is_complete(now) { return "resumed run: already complete, so nothing is moved" }
-
-  line = run.jobs.line
-  stacked = line.pallet_a.cartons.size + line.pallet_b.cartons.size
-  "resumed run: {line.scanned.size} scanned, {stacked} stacked"
 }
 
 table headline(outcome: Outcome) -> Str {
