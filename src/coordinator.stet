@@ -103,15 +103,8 @@ pub fn Coordinator.receive(edit self, message: Message, now: MonotonicTime) -> i
     @halt == old @halt
   }
 
-  // Every contradiction is noted, even in a run that's winding down. A new one goes last, and
-  // nothing else is added, dropped or reordered.
-  spec noted = (old @disagreements).keys()
-  claim if is_refused {
-    disagreement_in(old self, message) is some(heard)
-      and @disagreements.keys() == if noted.has(heard) { noted } else { noted + [heard] }
-  } else {
-    @disagreements.keys() == noted
-  }
+  // Every contradiction is noted, even in a run that's winding down.
+  claim is_noted(old self, message, self)
 
   // The batch's size comes only from an `end` that contradicts nothing.
   claim @batch_size

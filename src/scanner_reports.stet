@@ -44,31 +44,49 @@ spec fn disagreement_in(run: Coordinator, message: Message) -> Disagreement? {
   }
 }
 
+// What a message does to the disagreements: a contradiction that's new goes last, and nothing else
+// is added, dropped or reordered.
+spec fn is_noted(before: Coordinator, message: Message, after: Coordinator) -> Bool {
+  noted = before.disagreements.keys()
+  if is_contradiction(before, message) {
+    disagreement_in(before, message) is some(heard)
+      and after.disagreements.keys() == if noted.has(heard) { noted } else { noted + [heard] }
+  } else {
+    after.disagreements.keys() == noted
+  }
+}
+
 // This and the next two return whether the record changed.
 fn Coordinator.record_carton(edit self, number: Size, product: Text) -> Bool {
+  claim is_noted(old self, :carton(number, product), self)
+
   if number == 0 or (@batch_size is some(total) and number > total) {
     return @halt_over(:outside_batch(number))
   }
 
+  // A report that skips a number is dropped, since an earlier one was lost. Both will be repeated.
   scanned = @jobs.line.scanned.size
+  if number > scanned + 1 { return false }
+
   match messages.sighting(number, product, scanned) {
     :again => {
       was = @jobs.line.scanned[number - 1].product
+      prove @jobs.line.is_lifted(number) == @jobs.line.lifted.has(@jobs.line.scanned[number - 1])
       was != product
         and not @jobs.line.is_lifted(number)
         and @halt_over(:product(number, was, product))
     }
     :first(word) => {
-      // If this skips a number, an earlier report was lost, and the scanner will repeat both.
-      is_next = number == scanned + 1
-      if is_next { @jobs.scan(word) }
-      is_next
+      @jobs.scan(word)
+      true
     }
     :unreadable => false
   }
 }
 
 fn Coordinator.record_end(edit self, total: Size) -> Bool {
+  claim is_noted(old self, :end(total), self)
+
   scanned = @jobs.line.scanned.size
   if @batch_size is some(was) {
     was != total and @halt_over(:batch_size(was, total))
