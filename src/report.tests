@@ -1,5 +1,6 @@
 // Compares reports with a plain model of the scanner's record, which uses none of the coordinator's
 // code.
+import ./listings { listed_cartons }
 import ./retries { Patience }
 import ./sample_lines { plan_of }
 
@@ -54,19 +55,6 @@ fn Model.hear_end(edit self, total: Int) {
   }
 }
 
-// Every carton that a report lists, with its marks.
-fn entries(report: Str) -> List<Text> {
-  report.lines().flat_map(line => {
-    (label, some(cartons)) = line.cut_text(": ") else return []
-    is_place = label.cut(' ').0 is "pallet" | "lane" | "loop" | "infeed"
-    if is_place and cartons != "empty" {
-      cartons.split_text(", ").map(entry => copy entry)
-    } else {
-      []
-    }
-  })
-}
-
 test "a report names every disagreement, and marks just the cartons whose product changed" (
   steps: List<Step>,
 ) {
@@ -117,5 +105,5 @@ test "a report names every disagreement, and marks just the cartons whose produc
     cartons.push("{index + 1} {product}{unconfirmed}{doubtful}")
   }
 
-  expect entries(report).sorted() == cartons.sorted()
+  expect listed_cartons(report).map(carton => carton.entry).sorted() == cartons.sorted()
 }

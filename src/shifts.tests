@@ -5,6 +5,7 @@ import server/scenarios {
   DiskFault, HostProcess, power_loss, read_file_bytes, run_command, set_disk_fault, start_command,
   wait,
 }
+import ./listings { listed_cartons, place_on }
 import ./plant { Plant, Setup }
 import ./sessions { with_plan }
 
@@ -79,34 +80,27 @@ fn unconfirmed_commands(report: Str) -> List<Text> {
 // The report has to list each carton once. Those in the commands that it gives are marked, and all
 // the others have to be where they really are.
 fn check_report_in_doubt(floor: Plant, report: Str) {
-  in_doubt = unconfirmed_commands(report).map(command => copy command.words().list()[3])
-  var listed = List<Int>()
-  for line in report.lines() {
-    (label, some(cartons)) = line.cut_text(": ") else continue
-    if label is "unconfirmed" | "unscanned" | "diversions" or cartons == "empty" { continue }
-    for entry in cartons.split_text(", ") {
-      number = entry.cut(' ').0
-      carton = number.to_int() else panic("a carton's number")
-      listed.push(carton)
-      expect entry.ends_with(" (unconfirmed)") == in_doubt.has(number)
-      expect in_doubt.has(number) or label.cut_text(" (").0 == floor.place_of(carton)
-    }
+  for line in report.lines().filter(line => line.contains(": ") and place_on(line) is none) {
+    expect line.cut_text(": ").0 is "unconfirmed" | "unscanned" | "diversions"
   }
 
-  expect listed.sorted() == List.filled_by(listed.size, index => index + 1)
+  in_doubt = unconfirmed_commands(report).map(command => copy command.words().list()[3])
+  listed = listed_cartons(report)
+  for carton in listed {
+    is_in_doubt = in_doubt.has("{carton.number()}")
+    expect carton.entry.ends_with(" (unconfirmed)") == is_in_doubt
+    expect is_in_doubt or carton.place == floor.place_of(carton.number())
+  }
+
+  numbers = listed.map(carton => carton.number())
+  expect numbers.sorted() == List.filled_by(listed.size, index => index + 1)
   expect listed.size >= max(floor.fed, floor.seen) and not in_doubt.is_empty()
 }
 
 // How many cartons a report lists, or counts as unscanned.
 fn cartons_in(report: Str) -> Int {
-  report.lines().sum(line => {
-    (label, some(cartons)) = line.cut_text(": ") else return 0
-    match label.cut(' ').0 {
-      "pallet" | "lane" | "loop" | "infeed" if cartons != "empty" => cartons.count(", ") + 1
-      "unscanned" => cartons.to_int() else panic("a count")
-      else => 0
-    }
-  })
+  unscanned = report.lines().filter_map(line => line.strip_prefix("unscanned: "))
+  listed_cartons(report).size + unscanned.sum(count => count.to_int() else panic("a count"))
 }
 
 fn job_numbers(output: Str) -> Set<Text> {
@@ -407,9 +401,9 @@ fn Relay.try_to_lift(edit self, cartons: [Int]) {
 
     // It was given no input, so its report lists just the cartons that it began with.
     (opening, some(report)) = result.stderr.cut('\n') else panic("it has a report")
-    stacked = report.lines().filter(line => line.starts_with("pallet ")).join("\n")
+    stacked = listed_cartons(report).count(carton => carton.place.starts_with("pallet "))
     scanned = cartons_in(report) + @floor.lifted.size
-    expect opening == "resumed run: {scanned} scanned, {cartons_in(stacked)} stacked"
+    expect opening == "resumed run: {scanned} scanned, {stacked} stacked"
   }
 
   @start_again()

@@ -1,5 +1,6 @@
 // A `seen` ends the scanner's repeats, so whatever it covers has to outlast the run.
 import server/scenarios { power_loss, run_command, set_disk_fault, wait }
+import ../listings { listed_cartons }
 import ../sessions { complete, contradicted, with_plan }
 import ./saved_runs { feed_x, picking, plan_text, report_of, start_run }
 
@@ -97,14 +98,15 @@ fn is_covered(carton: Int?, output: Str) -> Bool {
   })
 }
 
-// The disagreements in a final report, and the cartons that it lists, without their marks.
+// The disagreements in a final report, and the cartons on its infeed, without their marks.
 fn on_record(report: Str) -> Set<Text> {
   var found = Set<Text>()
   for line in report.lines() {
     if line.starts_with("  carton ") or line.starts_with("  batch ") { found.add(line) }
-    if line.strip_prefix("infeed: ") is some(cartons) {
-      for carton in cartons.split_text(", ") { found.add(carton.cut_text(" (").0) }
-    }
+  }
+
+  for carton in listed_cartons(report) {
+    if carton.place == "infeed" { found.add(carton.without_marks()) }
   }
 
   found
