@@ -2,12 +2,11 @@
 import json
 import random
 import server/scenarios {
-  DiskFault, HostProcess, power_loss, read_file_bytes, run_command, set_disk_fault, start_command,
-  wait,
+  DiskFault, power_loss, read_file_bytes, run_command, set_disk_fault, wait,
 }
 import ./listings { listed_cartons, place_on }
 import ./plant { Plant, Setup }
-import ./sessions { with_plan }
+import ./sessions { Session, with_plan }
 
 fn random_layers(edit rng: random.Rng) -> List<List<Text>> {
   List.filled_by(rng.below(3), _ => List.filled_by(1 + rng.below(3), _ => "p{rng.below(5)}"))
@@ -119,10 +118,91 @@ fn check_log_of_repeats(output: Str, log: Str) {
   expect log.lines().filter(line => line.starts_with("move ")).join("\n") == repeats.join("\n")
 }
 
+const attempts = 100
+
+// The equipment works for one tick, even if the run has ended, and hears all that the run has sent.
+fn pass_tick(edit floor: Plant, edit session: Session) {
+  arriving = floor.advance()
+  if session.process.exit_code() is none { session.process.type_text(arriving) }
+  for line in session.output_after(plant.tick).lines() { floor.hear(line) }
+}
+
 // What may happen partway through a batch.
 type Upset = stop_line | signal | end_of_input | closed_output | silence(device: Text)
 
-const attempts = 100
+// If the upset halts the run, returns the numbers of the jobs that had been sent by then.
+fn cause(upset: Upset, edit floor: Plant, session: Session) -> Set<Text>? {
+  process = session.process
+  match upset {
+    :stop_line => process.type_text("stop\n")
+    :signal => process.signal(:term)
+    :end_of_input => {
+      process.close_input()
+      expect process.wait_for_exit(plant.tick) is not none
+    }
+    :closed_output => process.close_output()
+    :silence(device) => floor.silent_device = device
+  }
+
+  wait(1ms)
+  if upset is :silence(_) { return none }
+  sent = job_numbers(process.stdout())
+
+  // A run with nothing underway is exiting, and wouldn't read the next tick's messages.
+  wait(plant.tick)
+  sent
+}
+
+// All that a run wrote, and the jobs that it had sent when an upset halted it.
+data Transcript { output: Text, log: Text, jobs_at_halt: Set<Text>? }
+
+fn drive_to_end(edit floor: Plant, upset: Upset?, at_tick: Int) -> Transcript {
+  var session = Session("plan --timeout 500ms --attempts {attempts}")
+  wait(plant.tick)  // The run begins once the plan has been read.
+  var ticks = 0, jobs_at_halt: Set<Text>? = none
+  while session.process.exit_code() is none {
+    ticks += 1
+    expect ticks < 10_000
+    if ticks == at_tick and upset is some(kind) {
+      jobs_at_halt = cause(kind, edit floor, session)
+    } else {
+      pass_tick(edit floor, edit session)
+    }
+  }
+
+  Transcript { output: session.process.stdout(), log: session.process.stderr(), jobs_at_halt }
+}
+
+// The log without its lines about repeats and failed writes.
+fn Transcript.report(self) -> Text {
+  @log.lines()
+    .filter(line => not line.starts_with("move ") and not line.starts_with("can't write "))
+    .map(line => "{line}\n")
+    .join("")
+}
+
+fn Transcript.outcome(self) -> Text { copy @report().cut(':').0 }
+
+fn check_shift(run: Transcript, edit floor: Plant) {
+  if run.jobs_at_halt is some(jobs) { expect job_numbers(run.output) == jobs }
+  check_log_of_repeats(run.output, run.log)
+  report = run.report()
+  if floor.is_end_delivered { expect cartons_in(report) == floor.setup.batch.size }
+  if run.outcome() == "unconfirmed" {
+    while not floor.working.is_empty() { _ = floor.advance() }
+    check_report_in_doubt(floor, report)
+
+    // Only the silent device's move is given up, and only after all its attempts.
+    if floor.silent_device is some(device) {
+      [command] = unconfirmed_commands(report) else panic("a device has one move")
+      expect plant.device_of(command.words().map(word => copy word)) == device
+      expect run.output.lines().count(line => line == command) == attempts
+    }
+  } else {
+    check_report(floor.setup, floor, report)
+    expect (run.outcome() == "complete") == (floor.next_on(0) is none and floor.next_on(1) is none)
+  }
+}
 
 // The first word of a batch's outcome, and how many diversions the conveyor made.
 data Shift { outcome: Text, diversions: Int }
@@ -130,63 +210,11 @@ data Shift { outcome: Text, diversions: Int }
 fn run_shift(setup: Setup, seed: u64, upset: Upset? = none, at_tick: Int = 0) -> Shift {
   var outcome = "", diversions = 0
   with_plan(plan_file(setup), () => {
-    process = start_command("plan --timeout 500ms --attempts {attempts}")
-    wait(plant.tick)  // The run begins once the plan has been read.
-    var floor = Plant(setup, seed), heard = 0, ticks = 0, jobs_at_stop: Set<Text>? = none
-    while process.exit_code() is none {
-      ticks += 1
-      expect ticks < 10_000
-      if ticks == at_tick and upset is some(kind) {
-        match kind {
-          :stop_line => process.type_text("stop\n")
-          :signal => process.signal(:term)
-          :end_of_input => {
-            process.close_input()
-            expect process.wait_for_exit(plant.tick) is not none
-          }
-          :closed_output => process.close_output()
-          :silence(device) => floor.silent_device = device
-        }
-
-        wait(1ms)
-        if kind is :silence(_) { continue }
-        jobs_at_stop = job_numbers(process.stdout())
-
-        // A run with nothing underway is exiting, and wouldn't read the next tick's messages.
-        wait(plant.tick)
-        continue
-      }
-
-      process.type_text(floor.advance())
-      wait(plant.tick)
-      output = process.stdout()
-      for line in output[replace(edit heard, output.size)..].lines() { floor.hear(line) }
-    }
-
-    if jobs_at_stop is some(jobs) { expect job_numbers(process.stdout()) == jobs }
-    check_log_of_repeats(process.stdout(), process.stderr())
-    report = process.stderr()
-      .lines()
-      .filter(line => not line.starts_with("move ") and not line.starts_with("can't write "))
-      .map(line => "{line}\n")
-      .join("")
-    outcome = report.cut(':').0
+    var floor = Plant(setup, seed)
+    run = drive_to_end(edit floor, upset, at_tick)
+    outcome = run.outcome()
     diversions = floor.diversions
-    if floor.is_end_delivered { expect cartons_in(report) == setup.batch.size }
-    if outcome == "unconfirmed" {
-      while not floor.working.is_empty() { _ = floor.advance() }
-      check_report_in_doubt(floor, report)
-
-      // Only the silent device's move is given up, and only after all its attempts.
-      if upset is some(:silence(device)) {
-        [command] = unconfirmed_commands(report) else panic("a device has one move")
-        expect plant.device_of(command.words().map(word => copy word)) == device
-        expect process.stdout().lines().count(line => line == command) == attempts
-      }
-    } else {
-      check_report(setup, floor, report)
-      expect (outcome == "complete") == (floor.next_on(0) is none and floor.next_on(1) is none)
-    }
+    check_shift(run, edit floor)
   })
 
   Shift { outcome, diversions }
@@ -299,45 +327,40 @@ test "a batch in one pallet's exact order is never diverted, whatever the timing
 }
 
 // A batch that's worked by one run after another, on the same equipment and the same state file.
-type Relay { floor: Plant, process: HostProcess, heard: Size = 0, is_resumed: Bool = false }
+type Relay { floor: Plant, session: Session, is_resumed: Bool = false }
 
 const with_state = "plan --timeout 500ms --attempts {attempts} --state run"
 
 fn Relay.new(setup: Setup, seed: u64) -> Relay {
-  Relay { floor: Plant(setup, seed), process: start_command(with_state) }
+  Relay { floor: Plant(setup, seed), session: Session(with_state) }
 }
 
 fn Relay.start_again(edit self) {
   @is_resumed = read_file_bytes("run") is not none
-  @process = start_command(with_state)
-  @heard = 0
+  @session = Session(with_state)
 }
 
 // A run that isn't refused says how it starts before it logs or sends anything else.
 fn Relay.check_opening(self) {
-  log = @process.stderr()
-  if @process.exit_code() == 2 or (log == "" and @process.stdout() == "") { return }
+  log = @session.process.stderr()
+  if @session.process.exit_code() == 2 or (log == "" and @session.process.stdout() == "") { return }
   if Stderr.write returned :failed(_) { return }  // A simulation may have lost that line.
   expect log.starts_with(if @is_resumed { "resumed run: " } else { "new run: " })
 }
 
-fn Relay.is_over(self) -> Bool { @process.exit_code() is some(0 | 1) }
+fn Relay.is_over(self) -> Bool { @session.process.exit_code() is some(0 | 1) }
 
 // Lets one tick pass, and resumes a run that has ended too soon. The equipment goes on meanwhile.
 fn Relay.advance(edit self) {
-  has_ended = @process.exit_code() is not none
-  arriving = @floor.advance()
-  if not has_ended { @process.type_text(arriving) }
-  wait(plant.tick)
-  output = @process.stdout()
-  for line in output[replace(edit @heard, output.size)..].lines() { @floor.hear(line) }
+  has_ended = @session.process.exit_code() is not none
+  pass_tick(edit @floor, edit @session)
   @check_opening()
 
   if has_ended and not @is_over() {
     // Only a disk that fails is a reason to refuse a start.
-    log = @process.stderr()
+    log = @session.process.stderr()
     is_disk_at_fault = log.contains("can't be written: ") or log.contains(`the plan: "plan": `)
-    expect @process.exit_code() != 2 or is_disk_at_fault
+    expect @session.process.exit_code() != 2 or is_disk_at_fault
     @start_again()
   }
 }
@@ -372,18 +395,18 @@ test "a batch is stacked, however often and however its runs are cut off" (seed:
       fault = [DiskFault.ok, :slow(70ms), :slow(130ms), :full, :error_after(rng.below(12))]
       set_disk_fault(fault[rng.below(5)], optional: true)
       for _ in 0..1 + rng.below(20) { relay.advance() }
-      if relay.process.exit_code() is not none { continue }
+      if relay.session.process.exit_code() is not none { continue }
       match rng.below(4) {
-        0 => relay.process.signal(:kill)
+        0 => relay.session.process.signal(:kill)
         1 => power_loss()
-        2 => relay.process.signal(:term)
-        else => relay.process.close_output()
+        2 => relay.session.process.signal(:term)
+        else => relay.session.process.close_output()
       }
     }
 
     set_disk_fault(:ok)
     report = relay.finish(setup)
-    expect report.starts_with("complete: ") and relay.process.stderr().ends_with(report)
+    expect report.starts_with("complete: ") and relay.session.process.stderr().ends_with(report)
   })
 }
 
@@ -395,7 +418,10 @@ fn Relay.try_to_lift(edit self, cartons: [Int]) {
   expect result.stdout == "" and is_refused == result.stderr.contains("can't be lifted")
 
   // A run that was killed may also have a pick underway.
-  if @process.exit_code() is some(0 | 4) { expect is_refused == @floor.would_leave_gap(cartons) }
+  if @session.process.exit_code() is some(0 | 4) {
+    expect is_refused == @floor.would_leave_gap(cartons)
+  }
+
   if not is_refused {
     @floor.lift_and_replace(cartons, unconfirmed_commands(result.stderr))
 
@@ -418,11 +444,11 @@ test "a batch is stacked in order, whichever stacked cartons the operator tries 
     var relay = Relay(setup, seed)
     for _ in 0..6 {
       for _ in 0..1 + rng.below(60) { relay.advance() }
-      if relay.process.exit_code() is none {
-        if rng.below(2) == 0 { relay.process.signal(:kill) } else { relay.process.signal(:term) }
+      if relay.session.process.exit_code() is none {
+        relay.session.process.signal(if rng.below(2) == 0 { :kill } else { :term })
       }
 
-      while relay.process.exit_code() is none { relay.advance() }
+      while relay.session.process.exit_code() is none { relay.advance() }
       var cartons = relay.floor.stacked.flat_map(pallet => pallet.last_items(3))
       rng.shuffle(edit cartons)
       cartons.truncate(1 + rng.below(4))
