@@ -11,6 +11,8 @@ import threading
 import time
 from collections import deque
 
+FIRST_FEED = "feed 1 carton 1 lane 1\n"
+
 
 def start(lanes, loop, a, b, *options, log=None):
     plan = {
@@ -35,6 +37,13 @@ def say(process, text):
 def say_if_alive(process, text):
     with contextlib.suppress(BrokenPipeError):
         os.write(process.stdin.fileno(), text.encode())
+
+
+def start_first_feed(process):
+    """Reports carton 1 to a new run, and reads its answers, which leaves move 1 underway."""
+    say(process, "carton 1 x\n")
+    assert process.stdout.readline() == "seen 1\n"
+    assert process.stdout.readline() == FIRST_FEED
 
 
 def fill(pipe):
@@ -155,9 +164,7 @@ def state_file_that_is_in_use_and_then_cannot_grow():
         return start([2], 1, [["x"]], [], "--state", "limited")
 
     first = start_saving()
-    say(first, "carton 1 x\n")
-    assert first.stdout.readline() == "seen 1\n"
-    assert first.stdout.readline() == "feed 1 carton 1 lane 1\n"
+    start_first_feed(first)
     expect_ending(start_saving(), 2, "the state file is in use by another run\n")
 
     first.kill()
@@ -181,9 +188,7 @@ def state_file_that_is_in_use_and_then_cannot_grow():
 def scanner_that_changes_every_carton(size=100_000):
     """The feed of carton 1 keeps the run open while each carton is changed, and that's repeated."""
     process = start([2], 1, [["x"]], [])
-    say(process, "carton 1 x\n")
-    assert process.stdout.readline() == "seen 1\n"
-    assert process.stdout.readline() == "feed 1 carton 1 lane 1\n"
+    start_first_feed(process)
     numbers = range(1, size + 1)
     process.communicate("".join(f"carton {n} {p}\n" for p in "xyy" for n in numbers) + "done 1\n")
 
@@ -195,14 +200,11 @@ def scanner_that_changes_every_carton(size=100_000):
 
 def signal_during_a_move():
     process = start([2], 1, [["x"]], [], "--timeout", "200ms", "--attempts", "1000")
-    say(process, "carton 1 x\n")
-    assert process.stdout.readline() == "seen 1\n"
-    feed = "feed 1 carton 1 lane 1\n"
-    assert process.stdout.readline() == feed
+    start_first_feed(process)
     process.send_signal(signal.SIGTERM)
-    assert process.stdout.readline() == feed and process.stdout.readline() == feed
+    assert process.stdout.readline() == FIRST_FEED and process.stdout.readline() == FIRST_FEED
     say(process, "done 1\n")
-    assert all(line == feed for line in process.stdout)
+    assert all(line == FIRST_FEED for line in process.stdout)
     expect_ending(process, 4, "lane 1: 1 x\n")
 
 
@@ -216,7 +218,7 @@ def equipment_that_stops_reading():
 def input_that_never_lets_up():
     process = start([2], 1, [["x"]], [], "--timeout", "200ms")
     scanner = subprocess.Popen(["yes", "carton 1 x"], stdout=process.stdin)
-    assert process.stdout.read().count("feed 1 carton 1 lane 1\n") == 3
+    assert process.stdout.read().count(FIRST_FEED) == 3
     expect_ending(process, 3, "infeed: 1 x (unconfirmed)\n")
     scanner.wait(60)
 
@@ -225,9 +227,7 @@ def stall_the_log(last_words, meanwhile, *options):
     """During move 1, holds the coordinator up at a log line, which it reads with `last_words`."""
     process = start([2], 1, [["x"]], [], *options, log=subprocess.PIPE)
     filler = fill(process.stderr)
-    say(process, "carton 1 x\n")
-    assert process.stdout.readline() == "seen 1\n"
-    assert process.stdout.readline() == "feed 1 carton 1 lane 1\n"
+    start_first_feed(process)
     say(process, "hello\n" + last_words)
     time.sleep(0.3)
     meanwhile(process)
@@ -256,9 +256,8 @@ def confirmation_while_the_log_is_stalled():
 def commands_are_sent_before_they_are_logged():
     process = start([2], 1, [["x"]], [], "--timeout", "200ms", "--attempts", "2", log=subprocess.PIPE)
     filler = fill(process.stderr)
-    say(process, "carton 1 x\n")
-    feed = "feed 1 carton 1 lane 1\n"
-    assert [process.stdout.readline() for _ in range(3)] == ["seen 1\n", feed, feed]
+    start_first_feed(process)
+    assert process.stdout.readline() == FIRST_FEED
     process.stderr.read(filler)
     assert process.wait(60) == 3
 
