@@ -183,7 +183,7 @@ fn Transcript.report(self) -> Text {
 
 fn Transcript.outcome(self) -> Text { copy @report().cut(':').0 }
 
-fn check_shift(run: Transcript, edit floor: Plant) {
+fn check_shift(run: Transcript, edit floor: Plant, upset: Upset?) {
   if run.jobs_at_halt is some(jobs) { expect job_numbers(run.output) == jobs }
   check_log_of_repeats(run.output, run.log)
   report = run.report()
@@ -193,7 +193,7 @@ fn check_shift(run: Transcript, edit floor: Plant) {
     check_report_in_doubt(floor, report)
 
     // Only the silent device's move is given up, and only after all its attempts.
-    if floor.silent_device is some(device) {
+    if upset is some(:silence(device)) {
       [command] = unconfirmed_commands(report) else panic("a device has one move")
       expect plant.device_of(command.words().map(word => copy word)) == device
       expect run.output.lines().count(line => line == command) == attempts
@@ -214,7 +214,7 @@ fn run_shift(setup: Setup, seed: u64, upset: Upset? = none, at_tick: Int = 0) ->
     run = drive_to_end(edit floor, upset, at_tick)
     outcome = run.outcome()
     diversions = floor.diversions
-    check_shift(run, edit floor)
+    check_shift(run, edit floor, upset)
   })
 
   Shift { outcome, diversions }
