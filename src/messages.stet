@@ -38,8 +38,8 @@ pub type Sighting =
   | unreadable
 
 // A product is one word. So several can say that a carton on record isn't what it was taken for,
-// but can't be the product of any other.
-pub fn sighting(number: Size, product: Str, scanned: Size) -> Sighting {
+// but can't be the product of any other. It's inline since each report comes here twice.
+pub inline fn sighting(number: Size, product: Str, scanned: Size) -> Sighting {
   if 1 <= number <= scanned { return :again }
   :first(Product.of(product) else return :unreadable)
 }
