@@ -9,6 +9,10 @@ code=0
 [ "$code" = 2 ]
 grep -q 'no such file or folder' err
 
-"$(dirname "$0")/../examples/demo.sh" "$PROGRAM" 2> shown
+project=$(dirname "$0")/..
+"$project/examples/demo.sh" "$PROGRAM" 2> shown
 grep -q '^divert ' shown
 grep -q '^complete: ' shown
+
+# The example runs as README.md shows it, in its only block of text.
+sed -n '/^```text$/,/^```$/p' "$project/README.md" | grep -v '^```' | diff - shown
