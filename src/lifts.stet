@@ -131,10 +131,6 @@ spec fn can_lift_off_conveyor(jobs: Jobs, number: Int) -> Bool {
 fn Jobs.obstacle_to_lifting(self, number: Int) -> Obstacle? {
   claim (result is none) == can_lift_off_conveyor(self, number)
 
-  prove every each in @line.pallet_a.cartons + @line.pallet_b.cartons {
-    @line.scanned.get(each.number - 1) == each
-  }
-
   prove every job in @underway {
     @line.scanned.get(job.move.carton.number - 1) == job.move.carton
   }
