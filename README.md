@@ -284,8 +284,8 @@ messages as they were parsed, so a line that can't be read halts nothing and put
 - Each pallet is stacked in the plan's order, layers and slots, and no lane or loop is overfilled.
 - Every scanned carton is in exactly one place or lifted. No two moves underway have the same carton,
   and none has a lifted one.
-- Only a report of the next carton or a confirmation changes where the cartons are. A confirmation
-  makes its own move, once, and only if that's underway.
+- A message changes where the cartons are only if it reports the next carton or confirms a move. A
+  confirmation makes its own move, once, and only if that's underway.
 - A contradiction halts the run, unless it's about a lifted carton's product. Each disagreement is
   kept once, in the order first heard, and just the cartons whose product was changed are doubtful.
 
